@@ -1,0 +1,21 @@
+# Notes
+
+## Open questions about the spec
+- **Which format do the dumps come in?** The spec names none, and there was no real dump to go by.
+  The program reads a small text format of its own, so a phone's output has to be converted. A
+  converter has to take care with lockdep, which lists a lock that a thread is still waiting for
+  among those that it holds. Copied as it stands, that records a false holder.
+- **What is "the same stack"?** For groups, it's taken to be the same functions in the same order,
+  whatever the offsets. To have stayed put, a thread has to have the same offsets too.
+- **Can a lock have several holders?** It's taken that it can, as a read lock does, and that a
+  waiter waits for all of them. A thread that wants several locks waits for all of those too.
+
+## Rules that must always hold
+1. I'm told of a deadlock only when the recorded waits form a closed loop, and every thread that's
+   on such a loop is shown in one.
+2. Every thread belongs to exactly one group, with all the threads that have its stack and no others.
+3. A lock with no recorded holder ends the chain as unknown. Nobody is blamed for it on a guess.
+4. A thread's rank counts each other thread that waits behind it, directly or not, exactly once.
+5. A thread is said to have stayed put only if every dump shows it in the same place.
+6. A filter only hides rows. It never changes a count, or keeps me from stepping to a holder.
+7. No line of a dump is skipped in silence. If one can't be read, I'm told which.
