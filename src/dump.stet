@@ -1,0 +1,19 @@
+// What one thread dump records.
+
+pub type ThreadId = Int where it >= 0
+
+// A lock is known by its whole name, exactly as the dump spells it.
+pub type Lock = Text
+
+// `offset` is the rest of the frame as it was written, such as "+0x2c/0x40 [touch]". It may be
+// empty.
+pub data Call { function: Text, offset: Text = "" }
+
+pub data Thread {
+  name: Text,
+  calls: List<Call> = [],  // The innermost call comes first.
+  holds: Set<Lock> = Set(),
+  wants: Set<Lock> = Set(),
+}
+
+pub data Dump { threads: Map<ThreadId, Thread> }

@@ -1,0 +1,71 @@
+// Reads a dump's text. A line that's skipped could be the one that names a holder, so any line that
+// can't be read makes the whole dump fail.
+import ./dump { Call, Dump, Thread, ThreadId }
+
+pub table Problem | message: LogLine {
+  unknown_keyword | "expected a line that starts with thread, at, holds, wants or #"
+  bad_id          | "expected the thread's number after `thread`"
+  repeated_id     | "this thread is already in the dump, and each dump needs a file of its own"
+  outside_thread  | "expected a `thread` line before this one"
+  missing_name    | "expected the name of a function or a lock"
+  not_utf8        | "the line isn't UTF-8"
+}
+
+pub data BadLine { number: Int, problem: Problem }
+
+const blank = ascii_set(" \t")
+const byte_order_mark = "\u{feff}"
+
+pub fn read_dump(contents: [u8]) -> Dump {
+  var threads = Map<ThreadId, Thread>(), number = 0
+  for line in (contents.strip_prefix(byte_order_mark) else contents).split('\n') {
+    number += 1
+    add_line(edit threads, line.trim()) catch problem { fail BadLine { number, problem } }
+  }
+
+  Dump { threads }
+}
+
+fn add_line(edit threads: Map<ThreadId, Thread>, line: [u8]) {
+  if line.is_empty() or line.starts_with("#") { return }
+  (keyword, rest) = first_word(line)
+  match keyword.utf8() else fail Problem.not_utf8 {
+    "thread" => start_thread(edit threads, rest)
+    "at" => latest(edit threads).calls.push(read_call(read_name(rest)))
+    "holds" => latest(edit threads).holds.add(read_name(rest))
+    "wants" => latest(edit threads).wants.add(read_name(rest))
+    else => fail Problem.unknown_keyword
+  }
+}
+
+fn first_word(line: [u8]) -> ([u8], [u8]) {
+  end = line.find_in(blank) else line.size
+  (line[..end], line[end..].trim())
+}
+
+fn start_thread(edit threads: Map<ThreadId, Thread>, heading: [u8]) {
+  (digits, name) = first_word(heading)
+  number = digits.parse_digits(10) else fail Problem.bad_id
+  id = ThreadId.of(number) else fail Problem.bad_id
+  if threads.has(id) { fail Problem.repeated_id }
+
+  // The kernel cuts a thread's name at 15 bytes, even in the middle of a character.
+  threads[id] = Thread { name: name.utf8_lossy() }
+}
+
+fn latest(edit threads: Map<ThreadId, Thread>) -> edit Thread fails Problem {
+  if threads.is_empty() { fail Problem.outside_thread }
+  threads.value_at(threads.size - 1)
+}
+
+// Bad bytes aren't replaced here, since that could give two different locks the same name.
+fn read_name(bytes: [u8]) -> Str {
+  if bytes.is_empty() { fail Problem.missing_name }
+  bytes.utf8() else fail Problem.not_utf8
+}
+
+fn read_call(frame: Str) -> Call {
+  (function, _) = frame.cut_text("+0x")
+  if function.is_empty() { fail Problem.missing_name }
+  Call { function, offset: frame[function.size..] }
+}
