@@ -16,4 +16,9 @@ pub data Thread {
   wants: Set<Lock> = Set(),
 }
 
+// The functions of a thread's calls, without their offsets.
+pub type Stack = List<Text>
+
+pub fn Thread.stack(self) -> Stack { @calls.map(call => call.function) }
+
 pub data Dump { threads: Map<ThreadId, Thread> }
