@@ -22,3 +22,13 @@ pub type Stack = List<Text>
 pub fn Thread.stack(self) -> Stack { @calls.map(call => call.function) }
 
 pub data Dump { threads: Map<ThreadId, Thread> }
+
+// The claims about waits are all stated in the terms below, which read nothing but the dump.
+
+pub spec fn Dump.holds(self, id: ThreadId, lock: Lock) -> Bool {
+  @threads.get(id) is some(thread) and thread.holds.has(lock)
+}
+
+pub spec fn Dump.wants(self, id: ThreadId, lock: Lock) -> Bool {
+  @threads.get(id) is some(thread) and thread.wants.has(lock)
+}
