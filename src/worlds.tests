@@ -1,0 +1,52 @@
+// Small dumps for generated tests, and a slow model of their waits that shares no code with the
+// program.
+import ./dump { Call, Dump, Thread, ThreadId }
+
+// With so few locks and functions, threads often share them.
+pub type Name = a | b | c | d | e
+pub data Sketch { calls: (Name?, Name?), holds: (Name?, Name?), wants: Name?, also_wants: Name? }
+pub type World = List<Sketch> where it.size <= 8
+
+fn names(pair: (Name?, Name?)) -> List<Text> {
+  [pair.0, pair.1].filter_map(name => name.map(given => "{given}"))
+}
+
+// The threads' numbers aren't in order, and aren't their positions.
+pub fn dump_of(world: World) -> Dump {
+  var threads = Map<ThreadId, Thread>()
+  for at, sketch in world {
+    threads[(at * 7 + 5) % 11] = Thread {
+      name: "worker",
+      calls: names(sketch.calls).map(function => Call { function }),
+      holds: Set.of(names(sketch.holds)),
+      wants: Set.of(names((sketch.wants, sketch.also_wants))),
+    }
+  }
+
+  Dump { threads }
+}
+
+pub fn waits_directly(dump: Dump, waiter: ThreadId, holder: ThreadId) -> Bool {
+  dump.threads[waiter].wants.has_any(dump.threads[holder].holds)
+}
+
+// Returns each (waiter, holder) that one or more waits lead between, by Warshall's algorithm.
+pub fn all_waits(dump: Dump) -> Set<(ThreadId, ThreadId)> {
+  ids = dump.threads.keys()
+  var pairs = Set<(ThreadId, ThreadId)>()
+  for from in ids {
+    for to in ids {
+      if waits_directly(dump, from, to) { pairs.add((from, to)) }
+    }
+  }
+
+  for via in ids {
+    for from in ids {
+      for to in ids {
+        if pairs.has((from, via)) and pairs.has((via, to)) { pairs.add((from, to)) }
+      }
+    }
+  }
+
+  pairs
+}
