@@ -32,3 +32,37 @@ pub spec fn Dump.holds(self, id: ThreadId, lock: Lock) -> Bool {
 pub spec fn Dump.wants(self, id: ThreadId, lock: Lock) -> Bool {
   @threads.get(id) is some(thread) and thread.wants.has(lock)
 }
+
+pub spec fn Dump.waits_for(self, waiter: ThreadId, holder: ThreadId) -> Bool {
+  any lock: Lock { @wants(waiter, lock) and @holds(holder, lock) }
+}
+
+// Lets a claim speak of chains of any length, where a List by itself would have a limit.
+pub spec data Chain { ids: List<ThreadId> }
+
+// Each thread of a chain waits for the next one.
+pub spec fn Dump.is_chain(self, chain: [ThreadId]) -> Bool {
+  chain.size > 0 and every i in 1..chain.size { @waits_for(chain[i - 1], chain[i]) }
+}
+
+// The last thread of a closed loop waits for the first.
+pub spec fn Dump.is_closed_loop(self, chain: [ThreadId]) -> Bool {
+  @is_chain(chain) and @waits_for(chain[chain.size - 1], chain[0])
+}
+
+pub spec fn Dump.is_on_closed_loop(self, id: ThreadId) -> Bool {
+  any chain: Chain { @is_closed_loop(chain.ids) and chain.ids[0] == id }
+}
+
+pub spec fn Dump.wants_any(self, id: ThreadId, locks: Set<Lock>) -> Bool {
+  any lock in locks { @wants(id, lock) }
+}
+
+// The chain goes from this thread to one that wants one of the locks.
+pub spec fn Dump.leads_to(self, chain: [ThreadId], id: ThreadId, locks: Set<Lock>) -> Bool {
+  @is_chain(chain) and chain[0] == id and @wants_any(chain[chain.size - 1], locks)
+}
+
+pub spec fn Dump.is_behind(self, id: ThreadId, locks: Set<Lock>) -> Bool {
+  any chain: Chain { @leads_to(chain.ids, id, locks) }
+}
