@@ -1,12 +1,4 @@
-import ./parse
-import ./worlds { World }
-
-// Each argument is a thread's lines, with commas between them. The threads are numbered from 1.
-fn locks_of(threads: [Str]) -> Locks {
-  var text = ""
-  for at, lines in threads { text.add("thread {at + 1}\n{lines.replace(",", "\n")}\n") }
-  Locks(parse.read_dump(text))
-}
+import ./worlds { World, locks_of }
 
 test "those who wait through another thread are behind the holder too" {
   locks = locks_of(["holds a", "wants a, holds b", "wants b", "wants c"])

@@ -1,6 +1,15 @@
-// Small dumps for generated tests, and a slow model of their waits that shares no code with the
+// Small dumps for tests, and a slow model of their waits that shares no code with the
 // program.
 import ./dump { Call, Dump, Thread, ThreadId }
+import ./locks { Locks }
+import ./parse
+
+// Each argument is a thread's lines, with commas between them. The threads are numbered from 1.
+pub fn locks_of(threads: [Str]) -> Locks {
+  var text = ""
+  for at, lines in threads { text.add("thread {at + 1}\n{lines.replace(",", "\n")}\n") }
+  Locks(parse.read_dump(text))
+}
 
 // With so few locks and functions, threads often share them.
 pub type Name = a | b | c | d | e
