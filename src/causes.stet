@@ -1,0 +1,132 @@
+// Finds where the chains of waits end. These are the only things that the program blames.
+import ./dump { Dump, Lock, ThreadId }
+import ./locks { Locks }
+import ./waits
+
+pub type Cause =
+  | deadlock(List<ThreadId>)  // Each thread waits for the next, and the last for the first.
+  | holder(ThreadId)          // Others wait for this thread, and it waits for no lock itself.
+  | unknown(Lock)             // This lock is wanted, and has no recorded holder.
+
+// `waiting` counts the threads that the cause holds up, which include a deadlock's own.
+pub data Finding { cause: Cause, waiting: Size }
+
+spec fn is_root_holder(dump: Dump, id: ThreadId) -> Bool {
+  (any waiter: ThreadId { dump.waits_for(waiter, id) })
+    and every lock: Lock { not dump.wants(id, lock) }
+}
+
+spec fn is_unknown(dump: Dump, lock: Lock) -> Bool {
+  (any id: ThreadId { dump.wants(id, lock) }) and every id: ThreadId { not dump.holds(id, lock) }
+}
+
+spec fn is_recorded(dump: Dump, cause: Cause) -> Bool {
+  match cause {
+    :deadlock(chain) => dump.is_closed_loop(chain)
+    :holder(id) => is_root_holder(dump, id)
+    :unknown(lock) => is_unknown(dump, lock)
+  }
+}
+
+// Returns the causes, starting with the one that holds up the most threads.
+pub fn rank_causes(locks: Locks) -> List<Finding> {
+  claim every finding in result { find_causes(locks).has(finding.cause) }
+  claim every cause in find_causes(locks) {
+    any finding in result { finding.cause == cause }
+  }
+
+  var findings =
+    find_causes(locks).map(cause => Finding { cause, waiting: count_held_up(locks, cause) })
+  findings.sort_by(finding => -finding.waiting)
+  findings
+}
+
+fn find_causes(locks: Locks) -> List<Cause> {
+  // Nothing is blamed unless the dump records it.
+  claim every cause in result { is_recorded(locks.dump, cause) }
+
+  // Nothing that it records is left out.
+  claim every id: ThreadId {
+    if locks.dump.is_on_closed_loop(id) {
+      any cause in result { cause is :deadlock(chain) and chain.has(id) }
+    }
+  }
+
+  claim every id: ThreadId {
+    if is_root_holder(locks.dump, id) { result.has(:holder(id)) }
+  }
+
+  claim every lock: Lock {
+    if is_unknown(locks.dump, lock) { result.has(:unknown(lock)) }
+  }
+
+  loops = deadlocks(locks).map(chain => Cause.deadlock(chain))
+  holders = root_holders(locks).map(id => Cause.holder(id))
+  unknown = locks.unknown().sorted().map(lock => Cause.unknown(lock))
+  loops + holders + unknown
+}
+
+fn count_held_up(locks: Locks, cause: Cause) -> Size {
+  blocking = match cause {
+    // Whoever is behind one thread of a loop is behind all of them.
+    :deadlock(chain) => locks.dump.threads[chain[0]].holds
+    :holder(id) => locks.dump.threads[id].holds
+    :unknown(lock) => Set.of([lock])
+  }
+
+  waits.behind(locks, blocking).size
+}
+
+// Loops that share threads can be very many, so this returns just enough of them to show every
+// thread that's on one.
+fn deadlocks(locks: Locks) -> List<List<ThreadId>> {
+  claim every chain in result { locks.dump.is_closed_loop(chain) }
+  claim every id: ThreadId {
+    if locks.dump.is_on_closed_loop(id) {
+      any chain in result { chain.has(id) }
+    }
+  }
+
+  var loops = List<List<ThreadId>>(), shown = Set<ThreadId>()
+  ids = locks.dump.threads.keys().sorted()
+  for at, id in ids {
+    invariant every member in shown {
+      any chain in loops { chain.has(member) }
+    }
+
+    invariant every done in ids[..at] { shown.has(done) or not locks.dump.is_on_closed_loop(done) }
+
+    if shown.has(id) { continue }
+    chain = waits.loop_from(locks, id) else continue
+    shown.extend(chain)
+    loops.push(chain)
+  }
+
+  prove every id: ThreadId {
+    if locks.dump.is_on_closed_loop(id) { shown.has(id) }
+  } by {
+    prove locks.dump.threads.has(id) by { loops_have_only_recorded_threads(locks.dump, id) }
+    prove ids.has(id)
+  }
+
+  loops
+}
+
+fn root_holders(locks: Locks) -> List<ThreadId> {
+  claim every id: ThreadId { result.has(id) == is_root_holder(locks.dump, id) }
+
+  locks.dump.threads.keys().filter(id => ends_chain(locks, id)).sorted()
+}
+
+fn ends_chain(locks: Locks, id: ThreadId) -> Bool {
+  require locks.dump.threads.has(id)
+  claim result == is_root_holder(locks.dump, id)
+
+  thread = locks.dump.threads[id]
+  thread.wants.is_empty() and thread.holds.any(lock => not locks.waiters_for(lock).is_empty())
+}
+
+proof fn loops_have_only_recorded_threads(dump: Dump, id: ThreadId) {
+  require dump.is_on_closed_loop(id)
+  claim dump.threads.has(id)
+}

@@ -1,0 +1,50 @@
+import ./worlds { World, locks_of }
+
+fn causes_of(threads: [Str]) -> List<(Cause, Size)> {
+  rank_causes(locks_of(threads)).map(finding => (finding.cause, finding.waiting))
+}
+
+test "the end of a chain is blamed, and not the threads along it" {
+  expect causes_of(["wants a", "holds a, wants b", "holds b", "holds unwanted"])
+    == [(:holder(3), 2)]
+}
+
+test "a chain that reaches a lock with no holder blames no thread" {
+  expect causes_of(["wants a", "holds a, wants b", "holds c"]) == [(:unknown("b"), 2)]
+}
+
+test "a deadlock is reported once, without the threads that only lead into it" {
+  expect causes_of(["wants a", "holds a, wants b", "holds b, wants a"]) == [(:deadlock([2, 3]), 3)]
+}
+
+test "loops that share a thread are both reported" {
+  expect causes_of(["holds a, wants b", "holds b, wants a", "holds b, wants a"])
+    == [(:deadlock([1, 2]), 3), (:deadlock([3, 1]), 3)]
+}
+
+test "the cause that holds up the most comes first, and a deadlock wins a tie" {
+  expect causes_of(["holds a", "wants a", "wants b", "wants b", "holds c, wants c"])
+    == [(:unknown("b"), 2), (:deadlock([5]), 1), (:holder(1), 1)]
+}
+
+test "a dump in which nobody waits has no cause" { expect causes_of(["holds a", ""]).is_empty() }
+
+test "every thread that waits is counted under the causes at which its waits end" (world: World) {
+  dump = worlds.dump_of(world)
+  pairs = worlds.all_waits(dump)
+  var explained = Set<ThreadId>()
+  for finding in rank_causes(Locks(dump)) {
+    held_up = dump.threads.keys().filter(id => match finding.cause {
+      :deadlock(chain) => chain.any(member => pairs.has((id, member)))
+      :holder(holder) => pairs.has((id, holder))
+      :unknown(lock) => dump.threads.any(
+        (last, thread) => thread.wants.has(lock) and (last == id or pairs.has((id, last)))
+      )
+    })
+
+    expect finding.waiting == held_up.size and finding.waiting > 0
+    explained.extend(held_up)
+  }
+
+  expect dump.threads.all((id, thread) => thread.wants.is_empty() or explained.has(id))
+}
