@@ -7,8 +7,9 @@ import screen_io { ScreenIo }
 import system
 import terminal
 import extra/term_ui as ui
-import ./dump { Dump }
+import ./app { App }
 import ./parse
+import ./report { Report }
 import ./view
 
 // Shows who is blocking whom in the thread dump of a frozen system.
@@ -21,7 +22,10 @@ type LoadError { message: LogLine }
 // How long the program has to finish after a signal such as SIGTERM.
 const time_to_stop = 5s
 
-fn load(file: cli.File) -> Dump {
+// With the mouse off, the terminal still lets the user select a function's name and copy it.
+const screen_options = ui.Options { uses_mouse: false, uses_alt: false }
+
+fn load(file: cli.File) -> Report {
   name = system.unquoted_line(file.text())
   contents = io.read(file.path()) catch e { fail LoadError { message: "{e}" } }
   dump = parse.read_dump(contents) catch bad {
@@ -32,14 +36,14 @@ fn load(file: cli.File) -> Dump {
     fail LoadError { message: "{name}: there are no threads in it" }
   }
 
-  dump
+  Report(file.text(), dump)
 }
 
 // Takes over the terminal, runs the view until it ends, and then puts the terminal back.
-fn run_on_screen(edit dump: Dump) -> ui.Ending {
+fn run_on_screen(edit app: App) -> ui.Ending {
   (ending, received) = terminal.full_screen(time_to_stop, screen => with ScreenIo = screen.io() {
-    ui.run(edit dump, (edit draft, edit provider) => with ui.View = edit provider {
-      view.show(draft)
+    ui.run(edit app, screen_options, (edit draft, edit provider) => with ui.View = edit provider {
+      view.show(edit draft)
     })
   })
 
@@ -50,8 +54,9 @@ fn run_on_screen(edit dump: Dump) -> ui.Ending {
 
 fn main() -> u8 {
   options = cli.read<Options>("blockers") catch e { return cli.report(e) }
-  var dump = load(options.dump) catch e { return io.report(1, "blockers: {e.message}") }
-  ending = run_on_screen(edit dump) catch e {
+  report = load(options.dump) catch e { return io.report(1, "blockers: {e.message}") }
+  var app = App(report)
+  ending = run_on_screen(edit app) catch e {
     return io.report(1, "blockers: can't use the terminal: {e}")
   }
 

@@ -1,13 +1,74 @@
 // What the screen shows, and what each key does.
 import extra/term_ui as ui
-import ./dump { Dump }
+import extra/tui { Run, Style }
+import ./app { App }
+import ./rows { Page, Row, Tone }
+
+table Tab | key: Char | title: Str | page: Page {
+  causes  | '1'       | "Causes"   | :causes
+  threads | '2'       | "Threads"  | :threads
+  groups  | '3'       | "Groups"   | :groups
+}
+
+const muted = Style { dim: true }
+const label_width = 9
+const subject_width = 22
+
+table style_of(tone: Tone) -> Style {
+  :plain    => Style {}
+  :deadlock => Style { color: :red, bold: true }
+  :holder   => Style { color: :yellow, bold: true }
+  :unknown  => Style { color: :magenta, bold: true }
+}
 
 // This runs again after every key, so change the state only inside a handler.
-pub fn show(dump: Dump) {
-  ui.panel("Threads", () => ui.scroll_list("threads", dump.threads.size, at => {
-    ui.label("{dump.threads.key_at(at)} {dump.threads.value_at(at).name}")
-  }))
-
+pub fn show(edit app: App) {
+  heading(app)
+  tabs(edit app)
+  current_page(edit app)
   if ui.is_pressed(:char('q'), help: "quit") { ui.quit() }
   ui.key_help()
+}
+
+fn heading(app: App) {
+  threads = app.report.ranks.size.with_noun("thread", "threads")
+  groups = app.report.groups.size.with_noun("group", "groups")
+  ui.row(gap: 2, () => {
+    ui.label(app.report.name, style: Style { bold: true }, width: :fill)
+    ui.label("{threads} in {groups}")
+  })
+}
+
+fn tabs(edit app: App) {
+  ui.row(
+    gap: 1,
+    () => for tab in Tab.all {
+      is_current = app.page == tab.page
+      title = if is_current { "[{tab.key} {tab.title}]" } else { " {tab.key} {tab.title} " }
+      ui.label(title, style: if is_current { Style { color: :cyan, bold: true } } else { muted })
+      if ui.is_pressed(:char(tab.key)) { app.show_list(tab.page) }
+    },
+  )
+}
+
+fn current_page(edit app: App) {
+  sheet = app.sheet
+  ui.panel(sheet.title, height: :fill, () => {
+    if sheet.rows.is_empty() { return ui.text(sheet.if_empty) }
+    app.selected = ui.list(
+      sheet.title,
+      sheet.rows.size,
+      app.selected,
+      takes_focus: false,
+      at => draw_row(sheet.rows[at]),
+    )
+  })
+}
+
+fn draw_row(row: Row) {
+  ui.row(gap: 2, () => {
+    ui.label(row.label, align: :right, width: :fixed(label_width))
+    subject = Run { text: row.subject.pad_end(subject_width), style: style_of(row.tone) }
+    ui.styled_text([subject, Run { text: " {row.detail}" }], wraps: false, width: :fill)
+  })
 }

@@ -1,0 +1,27 @@
+// All that's worked out about one dump, once, when it's loaded.
+import ./causes { Finding }
+import ./dump { Dump, Thread, ThreadId }
+import ./groups { Groups }
+import ./locks { Locks }
+import ./ranking { Rank }
+
+pub type Report {
+  pub readonly name: Text,
+  pub readonly locks: Locks,
+  pub readonly groups: Groups,
+  pub readonly ranks: List<Rank>,
+  pub readonly findings: List<Finding>,
+}
+
+pub fn Report.new(name: Str, take dump: Dump) -> Report {
+  locks = Locks(dump)
+  Report {
+    name,
+    groups: groups.group_by_stack(locks.dump),
+    ranks: ranking.rank_threads(locks),
+    findings: causes.rank_causes(locks),
+    locks,
+  }
+}
+
+pub fn Report.thread(self, id: ThreadId) -> read Thread { @locks.dump.threads[id] }

@@ -1,0 +1,60 @@
+// The rows that pages are made of, and the words in them.
+import ./causes { Cause }
+import ./dump { Lock, Stack, ThreadId }
+import ./report { Report }
+
+pub type Page = causes | threads | groups
+
+pub type Tone = plain | deadlock | holder | unknown
+
+// `label` goes in the margin, and is a count or a heading.
+pub data Row { label: Text = "", subject: Text, detail: Text = "", tone: Tone = :plain }
+
+pub fn thread_title(report: Report, id: ThreadId) -> Text { "{id} {report.thread(id).name}".trim() }
+
+// Nearly every stack begins in the scheduler, which says nothing about why the thread is there.
+pub fn stack_summary(stack: Stack) -> Text {
+  if stack.is_empty() { return "(no stack recorded)" }
+  start = stack.find_where(function => not is_scheduler(function)) else 0
+  stack[start..].join(" ← ")
+}
+
+fn is_scheduler(function: Str) -> Bool {
+  function is "__switch_to" | "__schedule" | "schedule" | "schedule_preempt_disabled"
+    | "schedule_timeout" | "io_schedule"
+}
+
+pub fn thread_row(report: Report, id: ThreadId) -> Row {
+  thread = report.thread(id)
+  detail = if thread.wants.is_empty() {
+    stack_summary(thread.stack())
+  } else {
+    thread.wants.map(lock => describe_wait(report, lock)).join("; ")
+  }
+
+  Row { subject: thread_title(report, id), detail }
+}
+
+fn describe_wait(report: Report, lock: Lock) -> Text {
+  match report.locks.holders_of(lock).keys() {
+    [] => "waits for an unknown holder of {lock}"
+    [holder] => "waits for {thread_title(report, holder)}"
+    holders => "waits for {holders.size} holders of {lock}"
+  }
+}
+
+pub fn cause_row(report: Report, cause: Cause) -> Row {
+  match cause {
+    :deadlock(chain) => Row {
+      subject: "Deadlock",
+      detail: "{chain.map(id => thread_title(report, id)).join(" → ")} → {chain[0]}",
+      tone: :deadlock,
+    }
+    :holder(id) => Row { ..thread_row(report, id), tone: :holder }
+    :unknown(lock) => Row {
+      subject: "Unknown",
+      detail: "no recorded holder of {lock}",
+      tone: :unknown,
+    }
+  }
+}
