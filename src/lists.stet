@@ -19,5 +19,6 @@ pub fn group_list(report: Report) -> List<Row> {
   stacks.map(stack => Row {
     label: "{report.groups[stack].size}",
     subject: rows.stack_summary(stack),
+    link: :group(stack),
   })
 }

@@ -1,7 +1,10 @@
 // What each page says about a dump. How that looks on a terminal is left to the view.
+import ./details
+import ./dump { ThreadId }
 import ./lists
 import ./report { Report }
 import ./rows { Page, Row }
+import ./waits
 
 // `if_empty` is shown when there are no rows.
 pub data Sheet { title: Text, rows: List<Row>, if_empty: Text = "" }
@@ -21,5 +24,28 @@ pub fn sheet_for(report: Report, page: Page) -> Sheet {
       title: "Groups with the same stack, by size",
       rows: lists.group_list(report),
     }
+    :thread(id) => thread_sheet(report, id)
+    :lock(lock) => Sheet { title: "Lock {lock}", rows: details.lock_page(report, lock) }
+    :group(stack) => Sheet {
+      title: "Group in {rows.stack_summary(stack)}",
+      rows: details.group_page(report, stack),
+    }
+    :deadlock(id) => deadlock_sheet(report, id)
+  }
+}
+
+fn thread_sheet(report: Report, id: ThreadId) -> Sheet {
+  waiting = waits.behind_thread(report.locks, id).size
+  Sheet {
+    title: "Thread {rows.thread_title(report, id)}, with {waiting} waiting behind it",
+    rows: details.thread_page(report, id),
+  }
+}
+
+fn deadlock_sheet(report: Report, id: ThreadId) -> Sheet {
+  chain = waits.loop_from(report.locks, id) else panic("only a deadlock's row links to its page")
+  Sheet {
+    title: "Deadlock of {chain.size.with_noun("thread", "threads")}",
+    rows: details.deadlock_page(report, chain),
   }
 }

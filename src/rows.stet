@@ -3,12 +3,25 @@ import ./causes { Cause }
 import ./dump { Lock, Stack, ThreadId }
 import ./report { Report }
 
-pub type Page = causes | threads | groups
+pub type Page =
+  | causes
+  | threads
+  | groups
+  | thread(ThreadId)
+  | lock(Lock)
+  | group(Stack)
+  | deadlock(ThreadId)  // the loop that starts at this thread
 
 pub type Tone = plain | deadlock | holder | unknown
 
-// `label` goes in the margin, and is a count or a heading.
-pub data Row { label: Text = "", subject: Text, detail: Text = "", tone: Tone = :plain }
+// `label` goes in the margin, and is a count or a heading. `link` is the page that the row opens.
+pub data Row {
+  label: Text = "",
+  subject: Text,
+  detail: Text = "",
+  tone: Tone = :plain,
+  link: Page? = none,
+}
 
 pub fn thread_title(report: Report, id: ThreadId) -> Text { "{id} {report.thread(id).name}".trim() }
 
@@ -32,7 +45,7 @@ pub fn thread_row(report: Report, id: ThreadId) -> Row {
     thread.wants.map(lock => describe_wait(report, lock)).join("; ")
   }
 
-  Row { subject: thread_title(report, id), detail }
+  Row { subject: thread_title(report, id), detail, link: :thread(id) }
 }
 
 fn describe_wait(report: Report, lock: Lock) -> Text {
@@ -49,12 +62,14 @@ pub fn cause_row(report: Report, cause: Cause) -> Row {
       subject: "Deadlock",
       detail: "{chain.map(id => thread_title(report, id)).join(" → ")} → {chain[0]}",
       tone: :deadlock,
+      link: :deadlock(chain[0]),
     }
     :holder(id) => Row { ..thread_row(report, id), tone: :holder }
     :unknown(lock) => Row {
       subject: "Unknown",
       detail: "no recorded holder of {lock}",
       tone: :unknown,
+      link: :lock(lock),
     }
   }
 }

@@ -26,6 +26,7 @@ pub fn show(edit app: App) {
   heading(app)
   tabs(edit app)
   current_page(edit app)
+  navigation_keys(edit app)
   if ui.is_pressed(:char('q'), help: "quit") { ui.quit() }
   ui.key_help()
 }
@@ -43,7 +44,7 @@ fn tabs(edit app: App) {
   ui.row(
     gap: 1,
     () => for tab in Tab.all {
-      is_current = app.page == tab.page
+      is_current = app.list() == tab.page
       title = if is_current { "[{tab.key} {tab.title}]" } else { " {tab.key} {tab.title} " }
       ui.label(title, style: if is_current { Style { color: :cyan, bold: true } } else { muted })
       if ui.is_pressed(:char(tab.key)) { app.show_list(tab.page) }
@@ -51,24 +52,40 @@ fn tabs(edit app: App) {
   )
 }
 
+fn navigation_keys(edit app: App) {
+  if app.link() is not none and (ui.is_pressed(:enter, help: "open") or ui.is_pressed(:right)) {
+    app.open_selected()
+  }
+
+  if app.depth() > 0 and (ui.is_pressed(:escape, help: "back") or ui.is_pressed(:left)) {
+    app.go_back()
+  }
+}
+
 fn current_page(edit app: App) {
   sheet = app.sheet
+
+  // A list keeps to one line for each row, and the page behind it has the rest.
+  wraps = app.depth() > 0
   ui.panel(sheet.title, height: :fill, () => {
     if sheet.rows.is_empty() { return ui.text(sheet.if_empty) }
+
+    // Under a new name, a list forgets how far the last page was scrolled.
+    name = "{app.depth()} {app.page}"
     app.selected = ui.list(
-      sheet.title,
+      name,
       sheet.rows.size,
       app.selected,
       takes_focus: false,
-      at => draw_row(sheet.rows[at]),
+      at => draw_row(sheet.rows[at], wraps),
     )
   })
 }
 
-fn draw_row(row: Row) {
+fn draw_row(row: Row, wraps: Bool) {
   ui.row(gap: 2, () => {
     ui.label(row.label, align: :right, width: :fixed(label_width))
     subject = Run { text: row.subject.pad_end(subject_width), style: style_of(row.tone) }
-    ui.styled_text([subject, Run { text: " {row.detail}" }], wraps: false, width: :fill)
+    ui.styled_text([subject, Run { text: " {row.detail}" }], wraps: wraps, width: :fill)
   })
 }

@@ -5,6 +5,9 @@ import ./report { Report }
 const first_sample: [u8] = embed "../samples/freeze-1.txt"
 
 const down = "\x1b[B"
+const right = "\x1b[C"
+const left = "\x1b[D"
+const escape = "\x1b"
 
 fn app_for(dump: [u8]) -> App { App(Report("dump", parse.read_dump(dump))) }
 
@@ -62,6 +65,59 @@ test "a group is named even if it has no stack, or only the scheduler's" {
 }
 
 test "the arrows move the selection" { expect selection_after(down).starts_with("3 Deadlock") }
+
+// Returns the title of the page, from its top border.
+fn title_after(keys: Str, dump: [u8] = first_sample) -> Text {
+  lines_after(keys, dump)[2].replace("─", "").replace("╭", "").replace("╮", "").trim()
+}
+
+test "a waiter's page follows its chain to the end" {
+  expect title_after("2{down}{down}\r") == "Thread 612 surfaceflinger, with 4 waiting behind it"
+  expect lines_after("2{down}{down}\r")[3..9] == [
+    "waits for 274 kworker/u16:3 holds touch_mutex@b27f48",
+    "then for 231 irq/302-touch holds i2c_bus_lock@c4a1e0, wanted by 274",
+    "ends at 231 irq/302-touch wait_for_completion ← geni_i2c_xfer ← touch_irq",
+    "holds modeset_lock@9d0310 wanted by 4 threads",
+    "group 1 thread with this stack",
+    "stack __schedule+0x48/0x394",
+  ]
+}
+
+test "Enter steps from a waiter to its holder, and stops at the last one" {
+  expect title_after("2{down}{down}\r\r").starts_with("Thread 274 ")
+  expect title_after("2{down}{down}\r\r{each(right, "\r\r\r")}").starts_with("Thread 231 ")
+}
+
+test "Esc goes back to the row that was opened" {
+  expect selection_after("2{down}{down}\r\r{escape}{each(escape, left)}").starts_with("4 612 ")
+}
+
+test "stepping toward a holder that isn't recorded ends at the lock" {
+  dump = "thread 1 a\nwants x\nthread 2 b\nholds y"
+  expect lines_after("2\r", dump)[3] == "waits for Unknown no recorded holder of x"
+  expect title_after("2\r\r\r", dump) == "Lock x"
+  expect lines_after("2\r\r\r", dump)[3..5]
+    == ["held by Unknown no recorded holder of x", "wanted by 1 a waits for an unknown holder of x"]
+}
+
+test "each holder of a read lock has a row to step to" {
+  dump = "thread 1 a\nwants x\nthread 2 b\nholds x\nthread 3 c\nholds x"
+  expect lines_after("2", dump)[5] == "0 1 a waits for 2 holders of x"
+  expect title_after("2{down}{down}\r{down}\r", dump).starts_with("Thread 3 c")
+}
+
+test "a deadlock's page has each wait of its loop" {
+  expect lines_after("{down}\r")[3..6] == [
+    "loop 901 cameraserver wants mmap_lock@71c5a8, held by 905",
+    "905 camera-jpeg wants ion_lock@88e2c0, held by 901",
+    "",
+  ]
+}
+
+test "a group's page has its threads and its stack" {
+  expect lines_after("3\r")[6..8]
+    == ["2377 RenderThread waits for 612 surfaceflinger", "stack __schedule"]
+}
 
 test "a screen of any size can be drawn" (columns: u8, rows: u8) {
   var app = app_for(first_sample), session = ui.Session.new((Int(columns), Int(rows)))
