@@ -1,22 +1,25 @@
 // Where the user is, and the moves that she can make. This module knows nothing about the screen.
+import ./filter { Filter }
 import ./pages { Sheet }
 import ./report { Report }
 import ./rows { Page }
 
-// A page that the user has left by opening one of its rows.
-type Visit { page: Page, selected: Size }
+// A page, with the row that's selected on it and the page that this row opens.
+type Visit { page: Page, selected: Size = 0, link: Page? = none }
 
 // The state is copied for each key, so its large parts are Frozen.
 pub type App {
   pub readonly report: Frozen<Report>,
+  pub readonly filter: Filter = Filter {},
   pub readonly page: Page = :causes,
   pub readonly sheet: Frozen<Sheet>,
   pub selected: Size = 0,
+  pub is_typing: Bool = false,
   trail: List<Visit> = [],
 }
 
 pub fn App.new(take report: Report) -> App {
-  App { sheet: Frozen.of(pages.sheet_for(report, :causes)), report: Frozen.of(report) }
+  App { sheet: Frozen.of(pages.sheet_for(report, :causes, Filter {})), report: Frozen.of(report) }
 }
 
 // Returns how many pages have been opened since the list.
@@ -30,21 +33,40 @@ pub fn App.link(self) -> Page? { @sheet.rows.get(@selected)?.link }
 
 pub fn App.show_list(edit self, take list: Page) {
   @trail.clear()
-  @go_to(Visit { page: list, selected: 0 })
+  @go_to(Visit { page: list })
 }
 
 pub fn App.open_selected(edit self) {
   page = @link() else return
-  @trail.push(Visit { page: @page, selected: @selected })
-  @go_to(Visit { page, selected: 0 })
+  @trail.push(@visit())
+  @go_to(Visit { page })
 }
 
 pub fn App.go_back(edit self) {
   if @trail.pop() is some(visit) { @go_to(visit) }
 }
 
+// A filter shows only on a list, so this goes back to one.
+pub fn App.set_filter(edit self, take filter: Filter) {
+  list = @trail.first() else @visit()
+  @trail.clear()
+  @filter = filter
+  @go_to(list)
+}
+
+fn App.visit(self) -> Visit { Visit { page: @page, selected: @selected, link: @link() } }
+
+// The page's rows may have changed since the visit. The selection then follows its row, or starts
+// at the top if that's gone.
 fn App.go_to(edit self, visit: Visit) {
-  @sheet = Frozen.of(pages.sheet_for(@report, visit.page))
+  @sheet = Frozen.of(pages.sheet_for(@report, visit.page, @filter))
   @page = visit.page
-  @selected = visit.selected
+  @selected = if @sheet.rows.get(visit.selected) is some(row) and row.link == visit.link {
+    visit.selected
+  } else if visit.link is not none
+      and @sheet.rows.find_where(row => row.link == visit.link) is some(at) {
+    at
+  } else {
+    0
+  }
 }

@@ -1,28 +1,36 @@
 // What each page says about a dump. How that looks on a terminal is left to the view.
 import ./details
 import ./dump { ThreadId }
+import ./filter { Filter }
 import ./lists
 import ./report { Report }
 import ./rows { Page, Row }
 import ./waits
 
 // `if_empty` is shown when there are no rows.
-pub data Sheet { title: Text, rows: List<Row>, if_empty: Text = "" }
+pub data Sheet { title: Text, rows: List<Row>, if_empty: Text = no_match }
 
-pub fn sheet_for(report: Report, page: Page) -> Sheet {
+const no_match = "Nothing here matches the filter."
+
+// The filter applies only to the lists, so it can't hide a step of a chain.
+pub fn sheet_for(report: Report, page: Page, filter: Filter) -> Sheet {
   match page {
     :causes => Sheet {
       title: "Where the waits end, by threads held up",
-      rows: lists.cause_list(report),
-      if_empty: "No thread is recorded as waiting for a lock.",
+      rows: lists.cause_list(report, filter.select(report)),
+      if_empty: if filter.is_on() {
+        no_match
+      } else {
+        "No thread is recorded as waiting for a lock."
+      },
     }
     :threads => Sheet {
       title: "Threads, by how many wait behind them",
-      rows: lists.thread_list(report),
+      rows: lists.thread_list(report, filter.select(report)),
     }
     :groups => Sheet {
       title: "Groups with the same stack, by size",
-      rows: lists.group_list(report),
+      rows: lists.group_list(report, filter.select(report)),
     }
     :thread(id) => thread_sheet(report, id)
     :lock(lock) => Sheet { title: "Lock {lock}", rows: details.lock_page(report, lock) }

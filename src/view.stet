@@ -2,6 +2,7 @@
 import extra/term_ui as ui
 import extra/tui { Run, Style }
 import ./app { App }
+import ./filter { Filter }
 import ./rows { Page, Row, Tone }
 
 table Tab | key: Char | title: Str | page: Page {
@@ -26,7 +27,10 @@ pub fn show(edit app: App) {
   heading(app)
   tabs(edit app)
   current_page(edit app)
+  if app.is_typing { return filter_input(edit app) }
+
   navigation_keys(edit app)
+  filter_keys(edit app)
   if ui.is_pressed(:char('q'), help: "quit") { ui.quit() }
   ui.key_help()
 }
@@ -41,15 +45,23 @@ fn heading(app: App) {
 }
 
 fn tabs(edit app: App) {
-  ui.row(
-    gap: 1,
-    () => for tab in Tab.all {
+  ui.row(gap: 1, () => {
+    for tab in Tab.all {
       is_current = app.list() == tab.page
       title = if is_current { "[{tab.key} {tab.title}]" } else { " {tab.key} {tab.title} " }
       ui.label(title, style: if is_current { Style { color: :cyan, bold: true } } else { muted })
       if ui.is_pressed(:char(tab.key)) { app.show_list(tab.page) }
-    },
-  )
+    }
+
+    if app.filter.is_on() {
+      ui.label(
+        "only threads {app.filter.description()}",
+        style: Style { color: :cyan },
+        align: :right,
+        width: :fill,
+      )
+    }
+  })
 }
 
 fn navigation_keys(edit app: App) {
@@ -60,6 +72,30 @@ fn navigation_keys(edit app: App) {
   if app.depth() > 0 and (ui.is_pressed(:escape, help: "back") or ui.is_pressed(:left)) {
     app.go_back()
   }
+}
+
+fn filter_keys(edit app: App) {
+  if ui.is_pressed(:char('/'), help: "filter") {
+    app.set_filter(Filter { ..app.filter, function: "" })
+    app.is_typing = true
+  }
+
+  if app.depth() == 0 and app.filter.is_on() and ui.is_pressed(:escape, help: "show all") {
+    app.set_filter(Filter {})
+  }
+}
+
+fn filter_input(edit app: App) {
+  var function = app.filter.function
+  ui.row(() => {
+    ui.label("Function: ", style: Style { bold: true })
+    if ui.text_input("filter", edit function, placeholder: "part of a name, then Enter") {
+      app.is_typing = false
+    }
+  })
+
+  if ui.is_pressed(:escape) { (function, app.is_typing) = ("", false) }
+  if function != app.filter.function { app.set_filter(Filter { ..app.filter, function }) }
 }
 
 fn current_page(edit app: App) {

@@ -119,6 +119,50 @@ test "a group's page has its threads and its stack" {
     == ["2377 RenderThread waits for 612 surfaceflinger", "stack __schedule"]
 }
 
+test "the filter keeps the threads with a matching function, as it's typed" {
+  lines = lines_after("2/I2C_tr")
+  expect lines[1].ends_with("only threads in I2C_tr")
+  expect lines[3..6] == [
+    "5 274 kworker/u16:3 waits for 231 irq/302-touch",
+    "0 288 charger waits for 231 irq/302-touch",
+    "",
+  ]
+}
+
+test "the filter looks at functions, and not at names, locks or offsets" {
+  expect lines_after("2/{each("charger", "mmap_lock", "0x48")}")[3]
+    == "Nothing here matches the filter."
+}
+
+test "filtered causes are those that hold up a matching thread, with their whole counts" {
+  expect lines_after("/kswapd\r")[3..5]
+    == ["3 Deadlock 901 cameraserver → 905 camera-jpeg → 901", ""]
+  expect lines_after("/binder\r")[3] == "Nothing here matches the filter."
+}
+
+test "the filter stays on from one list to the next" {
+  expect lines_after("/binder\r3")[3..5] == ["3 binder_thread_read ← binder_ioctl", ""]
+}
+
+test "a holder that the filter hides can still be stepped to" {
+  expect title_after("2/drm_ioctl\r\r\r").starts_with("Thread 612 ")
+}
+
+test "keys that are typed into the filter aren't commands" {
+  lines = lines_after("/q2/")
+  expect lines[1].starts_with("[1 Causes]") and lines.last() == "Function: q2/"
+}
+
+test "Esc drops the filter, and the selection stays on its thread" {
+  keys = "2/battery{each("", "\r")}{escape}"
+  expect lines_after(keys)[..8] == lines_after("2")[..8]
+  expect selection_after(keys).starts_with("0 288 charger")
+}
+
+test "a filter that's started on a thread's page goes back to the list" {
+  expect title_after("2\r/").starts_with("Threads, by")
+}
+
 test "a screen of any size can be drawn" (columns: u8, rows: u8) {
   var app = app_for(first_sample), session = ui.Session.new((Int(columns), Int(rows)))
   _ = render(edit session, edit app)
