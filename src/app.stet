@@ -1,5 +1,6 @@
 // Where the user is, and the moves that she can make. This module knows nothing about the screen.
 import ./filter { Filter }
+import ./freeze { Freeze }
 import ./pages { Sheet }
 import ./report { Report }
 import ./rows { Page }
@@ -9,7 +10,8 @@ type Visit { page: Page, selected: Size = 0, link: Page? = none }
 
 // The state is copied for each key, so its large parts are Frozen.
 pub type App {
-  pub readonly report: Frozen<Report>,
+  pub readonly freeze: Frozen<Freeze>,
+  pub readonly dump_at: Size = 0,
   pub readonly filter: Filter = Filter {},
   pub readonly page: Page = :causes,
   pub readonly sheet: Frozen<Sheet>,
@@ -18,9 +20,12 @@ pub type App {
   trail: List<Visit> = [],
 }
 
-pub fn App.new(take report: Report) -> App {
-  App { sheet: Frozen.of(pages.sheet_for(report, :causes, Filter {})), report: Frozen.of(report) }
+pub fn App.new(take freeze: Freeze) -> App {
+  sheet = pages.sheet_for(freeze.reports[0], :causes, Filter {})
+  App { freeze: Frozen.of(freeze), sheet: Frozen.of(sheet) }
 }
+
+pub fn App.report(self) -> read Report { @freeze.reports[@dump_at] }
 
 // Returns how many pages have been opened since the list.
 pub fn App.depth(self) -> Size { @trail.size }
@@ -54,12 +59,18 @@ pub fn App.set_filter(edit self, take filter: Filter) {
   @go_to(list)
 }
 
+// Shows the same page in the next dump, or with a `step` of -1 the previous one, wrapping around.
+pub fn App.switch_dump(edit self, step: Int) {
+  @dump_at = (@dump_at + step).floor_mod(@freeze.reports.size)
+  @go_to(@visit())
+}
+
 fn App.visit(self) -> Visit { Visit { page: @page, selected: @selected, link: @link() } }
 
 // The page's rows may have changed since the visit. The selection then follows its row, or starts
 // at the top if that's gone.
 fn App.go_to(edit self, visit: Visit) {
-  @sheet = Frozen.of(pages.sheet_for(@report, visit.page, @filter))
+  @sheet = Frozen.of(pages.sheet_for(@report(), visit.page, @filter))
   @page = visit.page
   @selected = if @sheet.rows.get(visit.selected) is some(row) and row.link == visit.link {
     visit.selected

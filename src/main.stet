@@ -1,6 +1,6 @@
-// blockers DUMP
+// blockers DUMP...
 //
-// Shows who is blocking whom in the thread dump of a frozen system.
+// Shows who is blocking whom in the thread dumps of a frozen system.
 import cli
 import io
 import screen_io { ScreenIo }
@@ -8,14 +8,19 @@ import system
 import terminal
 import extra/term_ui as ui
 import ./app { App }
+import ./freeze { Freeze }
 import ./parse
 import ./report { Report }
 import ./view
 
-// Shows who is blocking whom in the thread dump of a frozen system.
-data Options { dump: cli.File }
+// Shows who is blocking whom in the thread dumps of a frozen system.
+data Options {
+  dumps: Files,  // one or more dumps of the same freeze
+}
 
-Options is cli.Cli { dump as "DUMP" }
+type Files = List<cli.File> where it.size > 0
+
+Options is cli.Cli { dumps as "DUMP" }
 
 type LoadError { message: LogLine }
 
@@ -39,6 +44,23 @@ fn load(file: cli.File) -> Report {
   Report(file.text(), dump)
 }
 
+fn load_all(files: Files) -> Freeze {
+  reports = files.map(file => load(file))
+
+  // If a dump were compared with itself, every thread would seem to have stayed put.
+  for at, file in files {
+    is_repeated = files[..at].any(earlier => io.is_same_file(earlier.path(), file.path())) catch e {
+      fail LoadError { message: "{e}" }
+    }
+
+    if is_repeated {
+      fail LoadError { message: "{system.unquoted_line(file.text())}: this dump is named twice" }
+    }
+  }
+
+  Freeze(reports)
+}
+
 // Takes over the terminal, runs the view until it ends, and then puts the terminal back.
 fn run_on_screen(edit app: App) -> ui.Ending {
   (ending, received) = terminal.full_screen(time_to_stop, screen => with ScreenIo = screen.io() {
@@ -54,8 +76,8 @@ fn run_on_screen(edit app: App) -> ui.Ending {
 
 fn main() -> u8 {
   options = cli.read<Options>("blockers") catch e { return cli.report(e) }
-  report = load(options.dump) catch e { return io.report(1, "blockers: {e.message}") }
-  var app = App(report)
+  freeze = load_all(options.dumps) catch e { return io.report(1, "blockers: {e.message}") }
+  var app = App(freeze)
   ending = run_on_screen(edit app) catch e {
     return io.report(1, "blockers: can't use the terminal: {e}")
   }

@@ -2,6 +2,7 @@
 import sockets { FakeSignals }
 import system { FakeDisk, FakeEnv, FakeLog, FakeStdin, FakeStdout }
 import unix { FakeTerminal }
+import extra/tui
 
 fn disk_with_dumps() -> FakeDisk {
   var disk = FakeDisk.new()
@@ -13,19 +14,26 @@ fn disk_with_dumps() -> FakeDisk {
 }
 
 with Env = FakeEnv { vars: Map(), arguments: ["a.txt"] },
-  Fs, Disk = disk_with_dumps(),
+  Fs, Disk, FileInfo = disk_with_dumps(),
   Log = FakeLog.new(),
   Signals = FakeSignals.new(),
   Stdin = FakeStdin { input: [], stays_open: true },
   Stdout, Console = FakeStdout.new(),
   Terminal = FakeTerminal.new()
 
+// Plays the output on a terminal emulator, up to where the program leaves the full screen.
+fn last_screen() -> Text {
+  var screen = tui.Pane.new(80, 24, 0)
+  _ = screen.push(Stdout.out.cut_bytes("\x1b[?1049l").0)
+  screen.frame(0).text()
+}
+
 test "q quits, and the terminal is put back" {
   // If the q were lost, the program would rightly keep running.
   run_as_written()
   Stdin.after(2s, "q")
   expect main() == 0 and Terminal.mode is :normal
-  expect Stdout.out.contains("touch")
+  expect last_screen().contains("1  2 touch")
 }
 
 test "Ctrl-C isn't a success" {
@@ -60,3 +68,17 @@ test "a dump with no threads is refused" {
 test "a missing file is reported" with Env = FakeEnv { vars: Map(), arguments: ["lost.txt"] } {
   expect main() == 1 and Log.lines == ["blockers: \"lost.txt\": no such file or folder"]
 }
+
+test "several dumps are loaded" with Env = FakeEnv { vars: Map(), arguments: ["a.txt", "b.txt"] } {
+  run_as_written()
+  Fs.write_file("b.txt", "thread 1 init\n")
+  Stdin.after(1s, "q")
+  expect main() == 0 and last_screen().starts_with("Dump 1 of 2")
+}
+
+test "a dump can't be compared with itself"
+    with Env = FakeEnv { vars: Map(), arguments: ["a.txt", "./a.txt"] } {
+  expect main() == 1 and Log.lines == ["blockers: ./a.txt: this dump is named twice"]
+}
+
+test "it needs a dump" with Env = FakeEnv.new() { expect main() == 2 }

@@ -1,6 +1,6 @@
 // What each page says about a dump. How that looks on a terminal is left to the view.
 import ./details
-import ./dump { ThreadId }
+import ./dump { Lock, Stack, ThreadId }
 import ./filter { Filter }
 import ./lists
 import ./report { Report }
@@ -33,16 +33,20 @@ pub fn sheet_for(report: Report, page: Page, filter: Filter) -> Sheet {
       rows: lists.group_list(report, filter.select(report)),
     }
     :thread(id) => thread_sheet(report, id)
-    :lock(lock) => Sheet { title: "Lock {lock}", rows: details.lock_page(report, lock) }
-    :group(stack) => Sheet {
-      title: "Group in {rows.stack_summary(stack)}",
-      rows: details.group_page(report, stack),
-    }
+    :lock(lock) => lock_sheet(report, lock)
+    :group(stack) => group_sheet(report, stack)
     :deadlock(id) => deadlock_sheet(report, id)
   }
 }
 
+// A page stays open when the user switches dumps, so what it's about may not be in this one.
+fn absent(title: Str, reason: Str) -> Sheet { Sheet { title, rows: [], if_empty: reason } }
+
 fn thread_sheet(report: Report, id: ThreadId) -> Sheet {
+  if not report.has_thread(id) {
+    return absent("Thread {id}", "This thread isn't in this dump.")
+  }
+
   waiting = waits.behind_thread(report.locks, id).size
   Sheet {
     title: "Thread {rows.thread_title(report, id)}, with {waiting} waiting behind it",
@@ -50,8 +54,28 @@ fn thread_sheet(report: Report, id: ThreadId) -> Sheet {
   }
 }
 
+fn lock_sheet(report: Report, lock: Lock) -> Sheet {
+  title = "Lock {lock}"
+  if report.locks.holders_of(lock).is_empty() and report.locks.waiters_for(lock).is_empty() {
+    return absent(title, "This lock isn't in this dump.")
+  }
+
+  Sheet { title, rows: details.lock_page(report, lock) }
+}
+
+fn group_sheet(report: Report, stack: Stack) -> Sheet {
+  title = "Group in {rows.stack_summary(stack)}"
+  if not report.groups.has(stack) {
+    return absent(title, "No thread has this stack in this dump.")
+  }
+
+  Sheet { title, rows: details.group_page(report, stack) }
+}
+
 fn deadlock_sheet(report: Report, id: ThreadId) -> Sheet {
-  chain = waits.loop_from(report.locks, id) else panic("only a deadlock's row links to its page")
+  if not report.has_thread(id) { return thread_sheet(report, id) }
+  chain = waits.loop_from(report.locks, id)
+    else return absent("Thread {id}", "Its recorded waits form no closed loop in this dump.")
   Sheet {
     title: "Deadlock of {chain.size.with_noun("thread", "threads")}",
     rows: details.deadlock_page(report, chain),

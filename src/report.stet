@@ -24,4 +24,6 @@ pub fn Report.new(name: Str, take dump: Dump) -> Report {
   }
 }
 
+pub fn Report.has_thread(self, id: ThreadId) -> Bool { @locks.dump.threads.has(id) }
+
 pub fn Report.thread(self, id: ThreadId) -> read Thread { @locks.dump.threads[id] }

@@ -31,15 +31,20 @@ pub fn show(edit app: App) {
 
   navigation_keys(edit app)
   filter_keys(edit app)
+  if app.freeze.has_several_dumps() { dump_keys(edit app) }
   if ui.is_pressed(:char('q'), help: "quit") { ui.quit() }
   ui.key_help()
 }
 
 fn heading(app: App) {
-  threads = app.report.ranks.size.with_noun("thread", "threads")
-  groups = app.report.groups.size.with_noun("group", "groups")
+  threads = app.report().ranks.size.with_noun("thread", "threads")
+  groups = app.report().groups.size.with_noun("group", "groups")
   ui.row(gap: 2, () => {
-    ui.label(app.report.name, style: Style { bold: true }, width: :fill)
+    if app.freeze.has_several_dumps() {
+      ui.label("Dump {app.dump_at + 1} of {app.freeze.reports.size}")
+    }
+
+    ui.label(app.report().name, style: Style { bold: true }, width: :fill)
     ui.label("{threads} in {groups}")
   })
 }
@@ -83,6 +88,11 @@ fn filter_keys(edit app: App) {
   if app.depth() == 0 and app.filter.is_on() and ui.is_pressed(:escape, help: "show all") {
     app.set_filter(Filter {})
   }
+}
+
+fn dump_keys(edit app: App) {
+  if ui.is_pressed(:char(']'), help: "next dump") { app.switch_dump(1) }
+  if ui.is_pressed(:char('[')) { app.switch_dump(-1) }
 }
 
 fn filter_input(edit app: App) {

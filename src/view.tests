@@ -1,29 +1,36 @@
 // A Session runs the view with no terminal.
+import ./freeze { Freeze }
 import ./parse
 import ./report { Report }
 
 const first_sample: [u8] = embed "../samples/freeze-1.txt"
+const second_sample: [u8] = embed "../samples/freeze-2.txt"
 
 const down = "\x1b[B"
 const right = "\x1b[C"
 const left = "\x1b[D"
 const escape = "\x1b"
 
-fn app_for(dump: [u8]) -> App { App(Report("dump", parse.read_dump(dump))) }
+// A form feed separates one dump from the next.
+fn app_for(dumps: [u8]) -> App {
+  App(Freeze(dumps.split('\x0c').map(dump => Report("dump", parse.read_dump(dump)))))
+}
+
+fn both_samples() -> List<u8> { concat([first_sample, "\x0c", second_sample]) }
 
 fn render(edit session: ui.Session, edit app: App) -> tui.Frame {
   session.render((edit provider) => with ui.View = edit provider { show(edit app) })
 }
 
-fn frame_after(keys: Str, dump: [u8] = first_sample) -> tui.Frame {
-  var app = app_for(dump), session = ui.Session.new((100, 40))
+fn frame_after(keys: Str, dumps: [u8] = first_sample) -> tui.Frame {
+  var app = app_for(dumps), session = ui.Session.new((100, 40))
   session.send_keys(keys, uses_alt: false)
   render(edit session, edit app)
 }
 
 // Returns the lines of the screen, without their borders and with single spaces between words.
-fn lines_after(keys: Str, dump: [u8] = first_sample) -> List<Text> {
-  frame_after(keys, dump).text().lines().map(line => squeeze(line.replace("│", "")))
+fn lines_after(keys: Str, dumps: [u8] = first_sample) -> List<Text> {
+  frame_after(keys, dumps).text().lines().map(line => squeeze(line.replace("│", "")))
 }
 
 fn squeeze(line: Str) -> Text { line.words().list().join(" ") }
@@ -67,8 +74,8 @@ test "a group is named even if it has no stack, or only the scheduler's" {
 test "the arrows move the selection" { expect selection_after(down).starts_with("3 Deadlock") }
 
 // Returns the title of the page, from its top border.
-fn title_after(keys: Str, dump: [u8] = first_sample) -> Text {
-  lines_after(keys, dump)[2].replace("─", "").replace("╭", "").replace("╮", "").trim()
+fn title_after(keys: Str, dumps: [u8] = first_sample) -> Text {
+  lines_after(keys, dumps)[2].replace("─", "").replace("╭", "").replace("╮", "").trim()
 }
 
 test "a waiter's page follows its chain to the end" {
@@ -161,6 +168,32 @@ test "Esc drops the filter, and the selection stays on its thread" {
 
 test "a filter that's started on a thread's page goes back to the list" {
   expect title_after("2\r/").starts_with("Threads, by")
+}
+
+test "] and [ go around the dumps" {
+  expect lines_after("]", both_samples())[0] == "Dump 2 of 2 dump 18 threads in 12 groups"
+  expect lines_after(each("]]", "]["), both_samples())[0].starts_with("Dump 1 of 2")
+  expect lines_after("[", both_samples())[0].starts_with("Dump 2 of 2")
+}
+
+test "the selection follows its thread to another dump" {
+  dumps = "thread 1 a\nthread 2 b\n\x0cthread 1 a\nwants x\nthread 2 b\nholds x"
+  expect title_after("2{down}]\r", dumps).starts_with("Thread 2 b")
+  expect title_after("2{down}\r]{escape}\r", dumps).starts_with("Thread 2 b")
+}
+
+test "a deadlock isn't carried over to a dump in which its loop is open" {
+  dumps = "thread 1\nholds x\nwants x\n\x0cthread 1\nwants x"
+  expect title_after("\r", dumps) == "Deadlock of 1 thread"
+  expect title_after("\r]", dumps) == "Thread 1"
+  expect lines_after("\r]", dumps)[3] == "Its recorded waits form no closed loop in this dump."
+}
+
+test "a page says so if what it's about isn't in the other dump" {
+  dumps = "thread 1\nat f\nholds x\nwants x\nwants y\n\x0cthread 2"
+  expect lines_after(each("2\r]", "\r]"), dumps)[3] == "This thread isn't in this dump."
+  expect lines_after("{down}\r]", dumps)[3] == "This lock isn't in this dump."
+  expect lines_after("3\r]", dumps)[3] == "No thread has this stack in this dump."
 }
 
 test "a screen of any size can be drawn" (columns: u8, rows: u8) {
