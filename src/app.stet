@@ -21,7 +21,7 @@ pub type App {
 }
 
 pub fn App.new(take freeze: Freeze) -> App {
-  sheet = pages.sheet_for(freeze.reports[0], :causes, Filter {})
+  sheet = pages.sheet_for(freeze, 0, :causes, Filter {})
   App { freeze: Frozen.of(freeze), sheet: Frozen.of(sheet) }
 }
 
@@ -70,7 +70,7 @@ fn App.visit(self) -> Visit { Visit { page: @page, selected: @selected, link: @l
 // The page's rows may have changed since the visit. The selection then follows its row, or starts
 // at the top if that's gone.
 fn App.go_to(edit self, visit: Visit) {
-  @sheet = Frozen.of(pages.sheet_for(@report(), visit.page, @filter))
+  @sheet = Frozen.of(pages.sheet_for(@freeze, @dump_at, visit.page, @filter))
   @page = visit.page
   @selected = if @sheet.rows.get(visit.selected) is some(row) and row.link == visit.link {
     visit.selected

@@ -1,11 +1,12 @@
 // The pages about one thread, lock, group or deadlock.
 import ./chains { Hop }
 import ./dump { Lock, Stack, ThreadId }
+import ./freeze { Freeze }
 import ./report { Report }
 import ./rows { Row }
 
 // The first row leads to the holder, so that Enter alone walks along a chain.
-pub fn thread_page(report: Report, id: ThreadId) -> List<Row> {
+pub fn thread_page(freeze: Freeze, report: Report, id: ThreadId) -> List<Row> {
   thread = report.thread(id)
   stack = thread.stack()
   group = Row {
@@ -17,6 +18,7 @@ pub fn thread_page(report: Report, id: ThreadId) -> List<Row> {
   wait_sections(report, id)
     + section("holds", thread.holds.map(lock => held_lock_row(report, lock)))
     + section("group", [group])
+    + section("dumps", history(freeze, id))
     + section("stack", calls)
 }
 
@@ -50,6 +52,19 @@ fn held_lock_row(report: Report, lock: Lock) -> Row {
     detail: "wanted by {waiters.with_noun("thread", "threads")}",
     link: :lock(lock),
   }
+}
+
+// Returns how the thread moved, and then what it was doing in each dump.
+fn history(freeze: Freeze, id: ThreadId) -> List<Row> {
+  if not freeze.has_several_dumps() { return [] }
+
+  var lines: List<Row> = [Row { subject: freeze.motion(id).phrase }]
+  for at, report in freeze.reports {
+    detail = if report.has_thread(id) { rows.activity(report, id) } else { "(not there)" }
+    lines.push(Row { subject: "in dump {at + 1}", detail })
+  }
+
+  lines
 }
 
 pub fn lock_page(report: Report, lock: Lock) -> List<Row> {

@@ -27,5 +27,6 @@ pub fn group_list(report: Report, chosen: Set<ThreadId>) -> List<Row> {
     label: "{report.groups[stack].size}",
     subject: rows.stack_summary(stack),
     link: :group(stack),
+    threads: report.groups[stack].keys(),
   })
 }

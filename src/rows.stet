@@ -14,13 +14,15 @@ pub type Page =
 
 pub type Tone = plain | deadlock | holder | unknown
 
-// `label` goes in the margin, and is a count or a heading. `link` is the page that the row opens.
+// `label` goes in the margin, and is a count or a heading. `link` is the page that the row opens,
+// and `threads` are those that it stands for.
 pub data Row {
   label: Text = "",
   subject: Text,
   detail: Text = "",
   tone: Tone = :plain,
   link: Page? = none,
+  threads: List<ThreadId> = [],
 }
 
 pub fn thread_title(report: Report, id: ThreadId) -> Text { "{id} {report.thread(id).name}".trim() }
@@ -38,14 +40,19 @@ fn is_scheduler(function: Str) -> Bool {
 }
 
 pub fn thread_row(report: Report, id: ThreadId) -> Row {
-  thread = report.thread(id)
-  detail = if thread.wants.is_empty() {
-    stack_summary(thread.stack())
-  } else {
-    thread.wants.map(lock => describe_wait(report, lock)).join("; ")
+  Row {
+    subject: thread_title(report, id),
+    detail: activity(report, id),
+    link: :thread(id),
+    threads: [id],
   }
+}
 
-  Row { subject: thread_title(report, id), detail, link: :thread(id) }
+// Says who the thread waits for, or where it is if it wants no lock.
+pub fn activity(report: Report, id: ThreadId) -> Text {
+  thread = report.thread(id)
+  if thread.wants.is_empty() { return stack_summary(thread.stack()) }
+  thread.wants.map(lock => describe_wait(report, lock)).join("; ")
 }
 
 fn describe_wait(report: Report, lock: Lock) -> Text {
@@ -63,6 +70,7 @@ pub fn cause_row(report: Report, cause: Cause) -> Row {
       detail: "{chain.map(id => thread_title(report, id)).join(" → ")} → {chain[0]}",
       tone: :deadlock,
       link: :deadlock(chain[0]),
+      threads: chain,
     }
     :holder(id) => Row { ..thread_row(report, id), tone: :holder }
     :unknown(lock) => Row {

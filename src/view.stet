@@ -3,6 +3,7 @@ import extra/term_ui as ui
 import extra/tui { Run, Style }
 import ./app { App }
 import ./filter { Filter }
+import ./freeze { Freeze }
 import ./rows { Page, Row, Tone }
 
 table Tab | key: Char | title: Str | page: Page {
@@ -14,6 +15,7 @@ table Tab | key: Char | title: Str | page: Page {
 const muted = Style { dim: true }
 const label_width = 9
 const subject_width = 22
+const mark_width = 7
 
 table style_of(tone: Tone) -> Style {
   :plain    => Style {}
@@ -93,6 +95,9 @@ fn filter_keys(edit app: App) {
 fn dump_keys(edit app: App) {
   if ui.is_pressed(:char(']'), help: "next dump") { app.switch_dump(1) }
   if ui.is_pressed(:char('[')) { app.switch_dump(-1) }
+  if ui.is_pressed(:char('m'), help: "stayed/moved") {
+    app.set_filter(app.filter.with_next_motion())
+  }
 }
 
 fn filter_input(edit app: App) {
@@ -123,15 +128,18 @@ fn current_page(edit app: App) {
       sheet.rows.size,
       app.selected,
       takes_focus: false,
-      at => draw_row(sheet.rows[at], wraps),
+      at => draw_row(app.freeze, sheet.rows[at], wraps),
     )
   })
 }
 
-fn draw_row(row: Row, wraps: Bool) {
+fn draw_row(freeze: Freeze, row: Row, wraps: Bool) {
   ui.row(gap: 2, () => {
     ui.label(row.label, align: :right, width: :fixed(label_width))
     subject = Run { text: row.subject.pad_end(subject_width), style: style_of(row.tone) }
     ui.styled_text([subject, Run { text: " {row.detail}" }], wraps: wraps, width: :fill)
+    if freeze.has_several_dumps() {
+      ui.label(freeze.mark(row.threads), width: :fixed(mark_width))
+    }
   })
 }

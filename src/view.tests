@@ -196,6 +196,35 @@ test "a page says so if what it's about isn't in the other dump" {
   expect lines_after("3\r]", dumps)[3] == "No thread has this stack in this dump."
 }
 
+test "m goes through those that stayed put, those that moved, the rest, and then all" {
+  stayed = lines_after("2m", both_samples())
+  expect stayed[1].ends_with("only threads that stayed put")
+  expect stayed.count(line => line.ends_with(" stayed")) == 17 and stayed[20] == ""
+  expect lines_after("2mm", both_samples())[3..5] == ["0 455 logd do_epoll_wait moved", ""]
+  expect lines_after("2mmm", both_samples())[3..5] == ["0 3050 dumpstate pipe_read unclear", ""]
+  expect lines_after("2mmmm", both_samples())[..22] == lines_after("2", both_samples())[..22]
+}
+
+test "both filters apply at once, and a group keeps its whole size" {
+  lines = lines_after("3/epoll\rm", both_samples())
+  expect lines[1].ends_with("only threads in epoll that stayed put")
+  expect lines[3..5] == ["2 do_epoll_wait mixed", ""]
+  expect lines_after("2/epoll\rm", both_samples())[3..5] == ["0 1 init do_epoll_wait stayed", ""]
+}
+
+test "a deadlock is marked by how its own threads moved" {
+  expect lines_after("", both_samples())[4].ends_with("→ 901 stayed")
+}
+
+test "a thread's page says where it was in each dump" {
+  expect lines_after("2mm\r", both_samples())[5..8]
+    == ["dumps moved", "in dump 1 do_epoll_wait", "in dump 2 unix_dgram_recvmsg"]
+  expect lines_after("2mmm\r", both_samples())[5..8]
+    == ["dumps can't be compared", "in dump 1 pipe_read", "in dump 2 (not there)"]
+}
+
+test "with one dump there's nothing to compare" { expect lines_after("2m]") == lines_after("2") }
+
 test "a screen of any size can be drawn" (columns: u8, rows: u8) {
   var app = app_for(first_sample), session = ui.Session.new((Int(columns), Int(rows)))
   _ = render(edit session, edit app)
