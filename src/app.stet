@@ -15,14 +15,17 @@ pub type App {
   pub readonly filter: Filter = Filter {},
   pub readonly page: Page = :causes,
   pub readonly sheet: Frozen<Sheet>,
-  pub selected: Size = 0,
+  pub readonly selected: Size = 0,
+  pub readonly preview: Frozen<Sheet>? = none,  // On a list, the page that the selected row opens.
   pub is_typing: Bool = false,
   trail: List<Visit> = [],
 }
 
 pub fn App.new(take freeze: Freeze) -> App {
   sheet = pages.sheet_for(freeze, 0, :causes, Filter {})
-  App { freeze: Frozen.of(freeze), sheet: Frozen.of(sheet) }
+  var app = App { freeze: Frozen.of(freeze), sheet: Frozen.of(sheet) }
+  app.select(0)
+  app
 }
 
 pub fn App.report(self) -> read Report { @freeze.reports[@dump_at] }
@@ -39,6 +42,11 @@ pub fn App.link(self) -> Page? { @sheet.rows.get(@selected)?.link }
 pub fn App.show_list(edit self, take list: Page) {
   @trail.clear()
   @go_to(Visit { page: list })
+}
+
+pub fn App.select(edit self, row: Size) {
+  @selected = row
+  @preview = if @depth() == 0 { @link().map(page => @sheet_for(page)) } else { none }
 }
 
 pub fn App.open_selected(edit self) {
@@ -67,17 +75,20 @@ pub fn App.switch_dump(edit self, step: Int) {
 
 fn App.visit(self) -> Visit { Visit { page: @page, selected: @selected, link: @link() } }
 
+fn App.sheet_for(self, page: Page) -> Frozen<Sheet> {
+  Frozen.of(pages.sheet_for(@freeze, @dump_at, page, @filter))
+}
+
+fn App.go_to(edit self, visit: Visit) {
+  @sheet = @sheet_for(visit.page)
+  @page = visit.page
+  @select(visit.row_in(@sheet))
+}
+
 // The page's rows may have changed since the visit. The selection then follows its row, or starts
 // at the top if that's gone.
-fn App.go_to(edit self, visit: Visit) {
-  @sheet = Frozen.of(pages.sheet_for(@freeze, @dump_at, visit.page, @filter))
-  @page = visit.page
-  @selected = if @sheet.rows.get(visit.selected) is some(row) and row.link == visit.link {
-    visit.selected
-  } else if visit.link is not none
-      and @sheet.rows.find_where(row => row.link == visit.link) is some(at) {
-    at
-  } else {
-    0
-  }
+fn Visit.row_in(self, sheet: Sheet) -> Size {
+  if sheet.rows.get(@selected) is some(row) and row.link == @link { return @selected }
+  if @link is none { return 0 }
+  sheet.rows.find_where(row => row.link == @link) else 0
 }

@@ -18,8 +18,8 @@ pub fn thread_page(freeze: Freeze, report: Report, id: ThreadId) -> List<Row> {
   wait_sections(report, id)
     + section("holds", thread.holds.map(lock => held_lock_row(report, lock)))
     + section("group", [group])
-    + section("dumps", history(freeze, id))
     + section("stack", calls)
+    + section("dumps", history(freeze, id))
 }
 
 fn wait_sections(report: Report, id: ThreadId) -> List<Row> {
@@ -77,9 +77,10 @@ pub fn lock_page(report: Report, lock: Lock) -> List<Row> {
     + section("wanted by", thread_rows(report, report.locks.waiters_for(lock)))
 }
 
+// The stack comes first, since a group can have hundreds of threads.
 pub fn group_page(report: Report, stack: Stack) -> List<Row> {
-  section("threads", thread_rows(report, report.groups[stack]))
-    + section("stack", stack.map(function => Row { subject: function }))
+  section("stack", stack.map(function => Row { subject: function }))
+    + section("threads", thread_rows(report, report.groups[stack]))
 }
 
 pub fn deadlock_page(report: Report, chain: [ThreadId]) -> List<Row> {

@@ -4,6 +4,7 @@ import extra/tui { Run, Style }
 import ./app { App }
 import ./filter { Filter }
 import ./freeze { Freeze }
+import ./pages { Sheet }
 import ./rows { Page, Row, Tone }
 
 table Tab | key: Char | title: Str | page: Page {
@@ -16,6 +17,7 @@ const muted = Style { dim: true }
 const label_width = 9
 const subject_width = 22
 const mark_width = 7
+const min_rows_for_preview = 16
 
 table style_of(tone: Tone) -> Style {
   :plain    => Style {}
@@ -28,7 +30,7 @@ table style_of(tone: Tone) -> Style {
 pub fn show(edit app: App) {
   heading(app)
   tabs(edit app)
-  current_page(edit app)
+  body(edit app)
   if app.is_typing { return filter_input(edit app) }
 
   navigation_keys(edit app)
@@ -113,6 +115,21 @@ fn filter_input(edit app: App) {
   if function != app.filter.function { app.set_filter(Filter { ..app.filter, function }) }
 }
 
+fn body(edit app: App) {
+  ui.with_size((_, height) => {
+    current_page(edit app)
+    if height >= min_rows_for_preview and app.preview is some(sheet) {
+      preview(app.freeze, sheet, height / 2)
+    }
+  })
+}
+
+fn preview(freeze: Freeze, sheet: Sheet, height: Size) {
+  ui.panel(sheet.title, height: :fixed(height), border_style: muted, () => {
+    for row in sheet.rows.first_items(height) { draw_row(freeze, row, wraps: false) }
+  })
+}
+
 fn current_page(edit app: App) {
   sheet = app.sheet
 
@@ -123,13 +140,14 @@ fn current_page(edit app: App) {
 
     // Under a new name, a list forgets how far the last page was scrolled.
     name = "{app.depth()} {app.page}"
-    app.selected = ui.list(
+    selected = ui.list(
       name,
       sheet.rows.size,
       app.selected,
       takes_focus: false,
       at => draw_row(app.freeze, sheet.rows[at], wraps),
     )
+    if selected != app.selected { app.select(selected) }
   })
 }
 

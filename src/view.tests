@@ -23,7 +23,7 @@ fn render(edit session: ui.Session, edit app: App) -> tui.Frame {
 }
 
 fn frame_after(keys: Str, dumps: [u8] = first_sample) -> tui.Frame {
-  var app = app_for(dumps), session = ui.Session.new((100, 40))
+  var app = app_for(dumps), session = ui.Session.new((100, 60))
   session.send_keys(keys, uses_alt: false)
   render(edit session, edit app)
 }
@@ -123,7 +123,7 @@ test "a deadlock's page has each wait of its loop" {
 
 test "a group's page has its threads and its stack" {
   expect lines_after("3\r")[6..8]
-    == ["2377 RenderThread waits for 612 surfaceflinger", "stack __schedule"]
+    == ["drm_ioctl", "threads 640 composer waits for 612 surfaceflinger"]
 }
 
 test "the filter keeps the threads with a matching function, as it's typed" {
@@ -199,7 +199,7 @@ test "a page says so if what it's about isn't in the other dump" {
 test "m goes through those that stayed put, those that moved, the rest, and then all" {
   stayed = lines_after("2m", both_samples())
   expect stayed[1].ends_with("only threads that stayed put")
-  expect stayed.count(line => line.ends_with(" stayed")) == 17 and stayed[20] == ""
+  expect stayed[3..20].all(line => line.ends_with(" stayed")) and stayed[20] == ""
   expect lines_after("2mm", both_samples())[3..5] == ["0 455 logd do_epoll_wait moved", ""]
   expect lines_after("2mmm", both_samples())[3..5] == ["0 3050 dumpstate pipe_read unclear", ""]
   expect lines_after("2mmmm", both_samples())[..22] == lines_after("2", both_samples())[..22]
@@ -217,13 +217,23 @@ test "a deadlock is marked by how its own threads moved" {
 }
 
 test "a thread's page says where it was in each dump" {
-  expect lines_after("2mm\r", both_samples())[5..8]
+  expect lines_after("2mm\r", both_samples())[7..10]
     == ["dumps moved", "in dump 1 do_epoll_wait", "in dump 2 unix_dgram_recvmsg"]
-  expect lines_after("2mmm\r", both_samples())[5..8]
+  expect lines_after("2mmm\r", both_samples())[7..10]
     == ["dumps can't be compared", "in dump 1 pipe_read", "in dump 2 (not there)"]
 }
 
 test "with one dump there's nothing to compare" { expect lines_after("2m]") == lines_after("2") }
+
+test "a list has a preview of the page that its selected row opens" {
+  lines = lines_after(down)
+  expect lines[31].contains("Deadlock of 2 threads") and lines[32] == lines_after("{down}\r")[3]
+}
+
+test "a short screen leaves the preview out" {
+  var app = app_for(first_sample), session = ui.Session.new((80, 12))
+  expect not render(edit session, edit app).text().contains("Thread 231")
+}
 
 test "a screen of any size can be drawn" (columns: u8, rows: u8) {
   var app = app_for(first_sample), session = ui.Session.new((Int(columns), Int(rows)))
