@@ -2,6 +2,7 @@
 import ./freeze { Freeze }
 import ./parse
 import ./report { Report }
+import ./worlds { World }
 
 const first_sample: [u8] = embed "../samples/freeze-1.txt"
 const second_sample: [u8] = embed "../samples/freeze-2.txt"
@@ -238,4 +239,49 @@ test "a short screen leaves the preview out" {
 test "a screen of any size can be drawn" (columns: u8, rows: u8) {
   var app = app_for(first_sample), session = ui.Session.new((Int(columns), Int(rows)))
   _ = render(edit session, edit app)
+}
+
+test "control characters in a dump don't reach the terminal" {
+  dump = "thread 1 \x1b[2J\nat \x1b[2J\nholds \x1b[2J\nwants \x1b[2J"
+  text = frame_after(each("", "2\r", "3\r", "\r", "2\r{down}{down}\r"), dump).text()
+  expect text.contains("?[2J") and not text.contains("\x1b")
+}
+
+table Press     | keys: Str {
+  open          | "\r"
+  back          | escape
+  next_row      | down
+  last_row      | "\x1b[F"
+  causes        | "1"
+  threads       | "2"
+  groups        | "3"
+  filter        | "/"
+  letter        | "a"
+  motion        | "m"
+  next_dump     | "]"
+  previous_dump | "["
+}
+
+type Presses = List<Press> where it.size <= 40
+
+test "no keys lead to a panic, a selection off the page, a changed count or a false deadlock" (
+  first: World,
+  second: World,
+  presses: Presses,
+) {
+  dumps = [worlds.dump_of(first), worlds.dump_of(second)]
+  var app = App(Freeze(dumps.map(dump => Report("dump", dump)))), session = ui.Session.new((60, 20))
+  for press in presses {
+    session.send_keys(press.keys, uses_alt: false)
+    _ = render(edit session, edit app)
+    expect app.selected < max(app.sheet.rows.size, 1)
+
+    pairs = worlds.all_waits(dumps[app.dump_at])
+    for row in app.sheet.rows {
+      if row.tone == :deadlock { expect row.threads.all(id => pairs.has((id, id))) }
+      if app.page == :threads and row.link is some(:thread(id)) {
+        expect row.label == "{pairs.count(((from, to)) => to == id and from != id)}"
+      }
+    }
+  }
 }
