@@ -19,3 +19,20 @@
 5. A thread is said to have stayed put only if every dump shows it in the same place.
 6. A filter only hides rows. It never changes a count, or keeps me from stepping to a holder.
 7. No line of a dump is skipped in silence. If one can't be read, I'm told which.
+
+## Other rules
+- A thread that wants a lock that it holds is a deadlock of one. It isn't counted as behind itself.
+- Where loops share threads, just enough of them are listed to show each thread that's on one.
+- A deadlock's count includes its own threads. A thread that several causes hold up counts for each.
+- Threads that tie are in the order of their numbers, and groups in the order of the dump. Causes
+  that tie have deadlocks first, then threads, then unknown locks.
+- Threads with no recorded stack form one group.
+- A one-line summary of a stack leaves out the scheduler's frames at its top. Groups don't.
+- A thread is matched across dumps by its number. Another name, call, offset or lock means that it
+  moved. A dump that lacks it, or has no stack for it, isn't compared, and unless two others differ
+  it's then marked "unclear". A group or a deadlock whose threads have different marks is "mixed".
+- A filter keeps a group if one of its threads matches, and a cause if it is or holds up a thread
+  that matches. Changing the filter goes back to the list.
+- A dump is refused if it has no threads, has one thread number twice, or has a line that isn't
+  UTF-8, apart from a comment or a thread's name. So is a file that's named twice. The exit code is
+  then 1. It's 2 for a wrong command line, and 130 after Ctrl-C.
