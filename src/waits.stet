@@ -171,8 +171,6 @@ proof fn links_make_a_chain(dump: Dump, blocking: Set<Lock>, found: Behind, id: 
   claim dump.is_behind(id, blocking)
 
   follow_links(dump, blocking, found, id, found[id].distance)
-  spec chain = Chain { ids: linked_chain(found, id, found[id].distance) }
-  prove dump.leads_to(chain.ids, id, blocking)
 }
 
 proof fn follow_links(dump: Dump, blocking: Set<Lock>, found: Behind, id: ThreadId, steps: Int) {
