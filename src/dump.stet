@@ -19,7 +19,12 @@ pub data Thread {
 // The functions of a thread's calls, without their offsets.
 pub type Stack = List<Text>
 
-pub fn Thread.stack(self) -> Stack { @calls.map(call => call.function) }
+pub fn Thread.stack(self) -> Stack {
+  // The claims about groups rely on this: no call is dropped or moved.
+  claim result.size == @calls.size and every at, call in @calls { result[at] == call.function }
+
+  @calls.map(call => call.function)
+}
 
 pub data Dump { threads: Map<ThreadId, Thread> }
 
