@@ -28,12 +28,34 @@ spec fn is_recorded(dump: Dump, cause: Cause) -> Bool {
   }
 }
 
-// Returns the causes, starting with the one that holds up the most threads.
-pub fn rank_causes(locks: Locks) -> List<Finding> {
-  claim every finding in result { find_causes(locks).has(finding.cause) }
-  claim every cause in find_causes(locks) {
-    any finding in result { finding.cause == cause }
+// Nothing is blamed unless the dump records it, and nothing that it records is left out. The cause
+// that holds up the most threads comes first.
+pub spec fn are_right(findings: [Finding], dump: Dump) -> Bool {
+  (every finding in findings { is_recorded(dump, finding.cause) })
+    and has_every_deadlock(findings, dump)
+    and (every id: ThreadId {
+      if is_root_holder(dump, id) { has_cause(findings, :holder(id)) }
+    })
+    and (every lock: Lock {
+      if is_unknown(dump, lock) { has_cause(findings, :unknown(lock)) }
+    })
+    and every i in 1..findings.size { findings[i - 1].waiting >= findings[i].waiting }
+}
+
+spec fn has_every_deadlock(findings: [Finding], dump: Dump) -> Bool {
+  every id: ThreadId {
+    if dump.is_on_closed_loop(id) {
+      any finding in findings { finding.cause is :deadlock(chain) and chain.has(id) }
+    }
   }
+}
+
+spec fn has_cause(findings: [Finding], cause: Cause) -> Bool {
+  any finding in findings { finding.cause == cause }
+}
+
+pub fn rank_causes(locks: Locks) -> List<Finding> {
+  claim are_right(result, locks.dump)
 
   var findings =
     find_causes(locks).map(cause => Finding { cause, waiting: count_held_up(locks, cause) })

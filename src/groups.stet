@@ -3,22 +3,30 @@ import ./dump { Dump, Stack, ThreadId }
 
 pub type Groups = Map<Stack, Set<ThreadId>>
 
-pub fn group_by_stack(dump: Dump) -> Groups {
-  // Every thread is in exactly one group: the one for its stack.
-  claim every id, thread in dump.threads {
-    result.get(thread.stack()) is some(members) and members.has(id)
+// Every thread is in exactly one group: the one for its stack. No group is empty.
+pub spec fn are_right(groups: Groups, dump: Dump) -> Bool {
+  has_only_own_threads(groups, dump) and every id, thread in dump.threads {
+    groups.get(thread.stack()) is some(members) and members.has(id)
   }
+}
 
-  claim every stack, members in result {
-    every id in members {
+spec fn has_only_own_threads(groups: Groups, dump: Dump) -> Bool {
+  every stack, members in groups {
+    not members.is_empty() and every id in members {
       dump.threads.get(id) is some(thread) and thread.stack() == stack
     }
   }
+}
 
-  // No group is empty.
-  claim every _, members in result { not members.is_empty() }
+pub fn group_by_stack(dump: Dump) -> Groups {
+  claim are_right(result, dump)
 
   var groups: Groups = Map()
-  for id, thread in dump.threads { groups.get_or_insert(thread.stack(), Set()).add(id) }
+  for id, thread in dump.threads {
+    invariant has_only_own_threads(groups, dump)
+
+    groups.get_or_insert(thread.stack(), Set()).add(id)
+  }
+
   groups
 }

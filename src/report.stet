@@ -12,8 +12,14 @@ pub type Report {
   pub readonly ranks: List<Rank>,
   pub readonly findings: List<Finding>,
 }
+  // What's stored is the whole of what was proved about the dump.
+  claim groups.are_right(@groups, @locks.dump)
+  claim @ranks == ranking.rank_threads(@locks)
+  claim causes.are_right(@findings, @locks.dump)
 
 pub fn Report.new(name: Str, take dump: Dump) -> Report {
+  claim identical(result.locks.dump, dump) and result.name == name
+
   locks = Locks(dump)
   Report {
     name,
