@@ -5,9 +5,14 @@ import ./report { Report }
 
 pub type Freeze { pub readonly reports: List<Report>, motions: Map<ThreadId, Motion> }
   where reports.size > 0
+  claim every id, stored in @motions { motion.is_right(stored, @reports, id) }
+  claim every report in @reports {
+    every id, _ in report.locks.dump.threads { @motions.has(id) }
+  }
 
 pub fn Freeze.new(take reports: List<Report>) -> Freeze {
   require reports.size > 0
+  claim identical(result.reports, reports)
 
   ids = Set.of(reports.flat_map(report => report.locks.dump.threads.keys())).keys()
   motions = Map.of(ids, id => (id, motion.motion_of(reports, id)))
@@ -17,10 +22,34 @@ pub fn Freeze.new(take reports: List<Report>) -> Freeze {
 pub fn Freeze.has_several_dumps(self) -> Bool { @reports.size > 1 }
 
 // The thread has to be in at least one of the dumps.
-pub fn Freeze.motion(self, id: ThreadId) -> Motion { @motions[id] }
+pub fn Freeze.motion(self, id: ThreadId) -> Motion {
+  claim motion.is_right(result, @reports, id)
+
+  @motions[id]
+}
 
 // Returns a word for how these threads moved, which is empty if there's nothing to compare.
 pub fn Freeze.mark(self, ids: [ThreadId]) -> Str {
+  claim (result == "") == (ids.size == 0 or @reports.size == 1)
+  claim if result != "" {
+    (result == "stayed") == every id in ids { motion.has_stayed(@reports, id) }
+  }
+
+  claim if result != "" {
+    (result == "moved") == every id in ids { motion.has_moved(@reports, id) }
+  }
+
+  // The harm: she passes over a group as stuck, though some dump has one of its threads elsewhere.
+  claim if result == "stayed" {
+    every id in ids {
+      every report in @reports {
+        report.locks.dump.threads.get(id) is some(thread)
+          and @reports[0].locks.dump.threads.get(id) is some(first)
+          and thread.calls == first.calls
+      }
+    }
+  }
+
   if ids.is_empty() or not @has_several_dumps() { return "" }
   first = @motion(ids[0])
   if ids.all(id => @motion(id) == first) { first.mark } else { "mixed" }
