@@ -16,15 +16,11 @@ spec fn is_root_holder(dump: Dump, id: ThreadId) -> Bool {
     and every lock: Lock { not dump.wants(id, lock) }
 }
 
-spec fn is_unknown(dump: Dump, lock: Lock) -> Bool {
-  (any id: ThreadId { dump.wants(id, lock) }) and every id: ThreadId { not dump.holds(id, lock) }
-}
-
 spec fn is_recorded(dump: Dump, cause: Cause) -> Bool {
   match cause {
     :deadlock(chain) => dump.is_closed_loop(chain)
     :holder(id) => is_root_holder(dump, id)
-    :unknown(lock) => is_unknown(dump, lock)
+    :unknown(lock) => dump.is_unknown(lock)
   }
 }
 
@@ -37,7 +33,7 @@ pub spec fn are_right(findings: [Finding], dump: Dump) -> Bool {
       if is_root_holder(dump, id) { has_cause(findings, :holder(id)) }
     })
     and (every lock: Lock {
-      if is_unknown(dump, lock) { has_cause(findings, :unknown(lock)) }
+      if dump.is_unknown(lock) { has_cause(findings, :unknown(lock)) }
     })
     and every i in 1..findings.size { findings[i - 1].waiting >= findings[i].waiting }
 }
@@ -79,7 +75,7 @@ fn find_causes(locks: Locks) -> List<Cause> {
   }
 
   claim every lock: Lock {
-    if is_unknown(locks.dump, lock) { result.has(:unknown(lock)) }
+    if locks.dump.is_unknown(lock) { result.has(:unknown(lock)) }
   }
 
   loops = deadlocks(locks).map(chain => Cause.deadlock(chain))

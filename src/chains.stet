@@ -1,6 +1,6 @@
 // Follows waits forward, from a waiter to its holders and on to theirs.
 import ./causes { Cause }
-import ./dump { Dump, Lock, ThreadId }
+import ./dump { Chain, Dump, Lock, ThreadId }
 import ./locks { Locks }
 
 // One wait. If `holder` is none, the lock has no recorded holder and the chain ends there.
@@ -17,25 +17,82 @@ spec fn is_recorded(dump: Dump, hop: Hop) -> Bool {
   }
 }
 
-pub fn follow(locks: Locks, starts: [ThreadId]) -> Ahead {
-  // A hop leads only to a recorded holder, and is unknown only if there's none.
-  claim every hop in result.hops { is_recorded(locks.dump, hop) }
+// There's a hop to each holder of the lock, or to unknown if it has none.
+pub spec fn has_hops(dump: Dump, hops: [Hop], lock: Lock) -> Bool {
+  (any hop in hops { hop.lock == lock }) and every holder: ThreadId {
+    if dump.holds(holder, lock) {
+      any hop in hops { hop.lock == lock and hop.holder == holder }
+    }
+  }
+}
 
-  var hops = List<Hop>(), threads = Set.of(starts), wanted = Set<Lock>(), done = 0
-  while done < threads.size {
-    waiter = threads.key_at(done)
-    for lock in locks.dump.threads[waiter].wants {
-      if not wanted.add(lock) { continue }
-      holders = locks.holders_of(lock)
-      if holders.is_empty() { hops.push(Hop { waiter, lock, holder: none }) }
-      for holder in holders { hops.push(Hop { waiter, lock, holder }) }
-      threads.add_all(holders)
+pub fn follow(locks: Locks, starts: [ThreadId]) -> Ahead {
+  // It goes to the end of every chain, however long, and nowhere else.
+  claim every id: ThreadId { result.threads.has(id) == locks.dump.is_ahead(id, starts) }
+  claim every lock: Lock {
+    result.wanted.has(lock) == any id in result.threads { locks.dump.wants(id, lock) }
+  }
+
+  claim every lock in result.wanted { has_hops(locks.dump, result.hops, lock) }
+
+  // A hop leads only to a recorded holder, and is unknown only if there's none.
+  claim every hop in result.hops {
+    is_recorded(locks.dump, hop) and result.threads.has(hop.waiter)
+  }
+
+  var ahead = Ahead { hops: [], threads: Set.of(starts), wanted: Set() }, done = 0
+  prove every id in starts { locks.dump.is_ahead(id, starts) } by {
+    chain_leads_ahead(locks.dump, starts, Chain { ids: [id] })
+  }
+
+  while done < ahead.threads.size {
+    invariant 0 <= done <= ahead.threads.size
+    invariant every id in starts { ahead.threads.has(id) }
+    invariant is_sound(locks.dump, starts, ahead)
+    invariant every at in 0..done {
+      every lock: Lock {
+        if locks.dump.wants(ahead.threads.key_at(at), lock) { ahead.wanted.has(lock) }
+      }
+    }
+
+    waiter = ahead.threads.key_at(done)
+    wants = locks.dump.threads[waiter].wants
+    spec before = ahead
+    for lock in wants {
+      invariant is_sound(locks.dump, starts, ahead)
+      invariant only_grows(before, ahead)
+      invariant every other in wants { ahead.wanted.has(other) or _rest.has(other) }
+
+      proof holders_are_ahead(locks.dump, starts, waiter)
+      if not ahead.wanted.has(lock) { ahead.add_wait(locks, waiter, lock) }
     }
 
     done += 1
   }
 
-  Ahead { hops, threads, wanted }
+  prove is_closed(locks.dump, ahead.threads)
+  prove every chain: Chain {
+    if locks.dump.is_chain(chain.ids) and starts.has(chain.ids[0]) {
+      ahead.threads.has(chain.ids[chain.ids.size - 1])
+    }
+  } by {
+    no_chain_leaves(locks.dump, ahead.threads, chain.ids, chain.ids.size - 1)
+  }
+
+  ahead
+}
+
+fn Ahead.add_wait(edit self, locks: Locks, waiter: ThreadId, lock: Lock) {
+  proved require locks.dump.wants(waiter, lock) and @threads.has(waiter)
+  claim only_grows(old self, self) and @wanted.has(lock)
+  claim if has_true_hops(locks.dump, old self) { has_true_hops(locks.dump, self) }
+  claim every id in @threads { (old @threads).has(id) or locks.dump.holds(id, lock) }
+
+  @wanted.add(lock)
+  holders = locks.holders_of(lock)
+  if holders.is_empty() { @hops.push(Hop { waiter, lock, holder: none }) }
+  @hops.append(holders.keys().map(holder => Hop { waiter, lock, holder }))
+  @threads.add_all(holders)
 }
 
 pub fn Ahead.reaches(self, cause: Cause) -> Bool {
@@ -44,4 +101,65 @@ pub fn Ahead.reaches(self, cause: Cause) -> Bool {
     :holder(id) => @threads.has(id)
     :unknown(lock) => @wanted.has(lock)
   }
+}
+
+// The search is right for two reasons. A thread is added only for a recorded wait, so whatever is
+// found has a chain. And whoever a found thread waits for is found too, so no chain is cut short.
+
+spec fn is_sound(dump: Dump, starts: [ThreadId], ahead: Ahead) -> Bool {
+  has_true_hops(dump, ahead) and every id in ahead.threads { dump.is_ahead(id, starts) }
+}
+
+spec fn has_true_hops(dump: Dump, ahead: Ahead) -> Bool {
+  (every hop in ahead.hops { is_recorded(dump, hop) and ahead.threads.has(hop.waiter) })
+    and (every lock in ahead.wanted { has_hops(dump, ahead.hops, lock) })
+    and every lock: Lock, id: ThreadId {
+      if ahead.wanted.has(lock) and dump.holds(id, lock) { ahead.threads.has(id) }
+    }
+}
+
+spec fn only_grows(before: Ahead, after: Ahead) -> Bool {
+  before.threads.size <= after.threads.size
+    and (every at in 0..before.threads.size {
+      after.threads.key_at(at) == before.threads.key_at(at)
+    })
+    and (every id in before.threads { after.threads.has(id) })
+    and every lock in before.wanted { after.wanted.has(lock) }
+}
+
+spec fn is_closed(dump: Dump, threads: Set<ThreadId>) -> Bool {
+  every waiter: ThreadId, holder: ThreadId {
+    if threads.has(waiter) and dump.waits_for(waiter, holder) { threads.has(holder) }
+  }
+}
+
+proof fn chain_leads_ahead(dump: Dump, starts: [ThreadId], chain: Chain) {
+  require dump.is_chain(chain.ids), starts.has(chain.ids[0])
+  claim dump.is_ahead(chain.ids[chain.ids.size - 1], starts)
+}
+
+proof fn holders_are_ahead(dump: Dump, starts: [ThreadId], waiter: ThreadId) {
+  require dump.is_ahead(waiter, starts)
+  claim every holder: ThreadId {
+    if dump.waits_for(waiter, holder) { dump.is_ahead(holder, starts) }
+  }
+
+  prove every chain: Chain, holder: ThreadId {
+    if dump.is_chain(chain.ids)
+        and starts.has(chain.ids[0])
+        and dump.waits_for(chain.ids[chain.ids.size - 1], holder) {
+      dump.is_ahead(holder, starts)
+    }
+  } by {
+    chain_leads_ahead(dump, starts, Chain { ids: chain.ids + [holder] })
+  }
+}
+
+proof fn no_chain_leaves(dump: Dump, threads: Set<ThreadId>, chain: [ThreadId], at: Int) {
+  require is_closed(dump, threads), dump.is_chain(chain), threads.has(chain[0])
+  require 0 <= at < chain.size
+  claim threads.has(chain[at])
+  decreases at
+
+  if at > 0 { no_chain_leaves(dump, threads, chain, at - 1) }
 }

@@ -20,6 +20,12 @@ test "every holder of a read lock is followed" {
   expect hops_from(1, ["wants a", "holds a, wants b", "holds a"]) == ["1 a 2", "1 a 3", "2 b ?"]
 }
 
+test "a chain of 300 threads is followed to its end" {
+  threads = List.filled_by(300, at => "holds lock{at + 1}, wants lock{at + 2}")
+  hops = hops_from(1, threads.map(lines => lines[..]))
+  expect hops.size == 300 and hops.last() == "300 lock301 ?"
+}
+
 test "following agrees with the model" (world: World) {
   locks = Locks(worlds.dump_of(world))
   pairs = worlds.all_waits(locks.dump)

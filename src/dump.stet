@@ -71,3 +71,15 @@ pub spec fn Dump.leads_to(self, chain: [ThreadId], id: ThreadId, locks: Set<Lock
 pub spec fn Dump.is_behind(self, id: ThreadId, locks: Set<Lock>) -> Bool {
   any chain: Chain { @leads_to(chain.ids, id, locks) }
 }
+
+// The thread is one of the starts, or a chain leads to it from one of them.
+pub spec fn Dump.is_ahead(self, id: ThreadId, starts: [ThreadId]) -> Bool {
+  any chain: Chain {
+    @is_chain(chain.ids) and starts.has(chain.ids[0]) and chain.ids[chain.ids.size - 1] == id
+  }
+}
+
+// The lock is wanted, and has no recorded holder.
+pub spec fn Dump.is_unknown(self, lock: Lock) -> Bool {
+  (any id: ThreadId { @wants(id, lock) }) and every id: ThreadId { not @holds(id, lock) }
+}
