@@ -1,5 +1,5 @@
 // Follows waits forward, from a waiter to its holders and on to theirs.
-import ./causes { Cause }
+import ./causes { Cause, Finding }
 import ./dump { Chain, Dump, Lock, ThreadId }
 import ./locks { Locks }
 
@@ -95,7 +95,30 @@ fn Ahead.add_wait(edit self, locks: Locks, waiter: ThreadId, lock: Lock) {
   @threads.add_all(holders)
 }
 
-pub fn Ahead.reaches(self, cause: Cause) -> Bool {
+// Returns the causes that hold up one of these threads, or are one of them.
+pub fn ends(locks: Locks, findings: [Finding], starts: [ThreadId]) -> List<Finding> {
+  proved require causes.are_right(findings, locks.dump)
+  claim result == findings.filter(finding => is_end(locks.dump, finding.cause, starts))
+
+  ahead = follow(locks, starts)
+  prove every finding in findings {
+    ahead.reaches(finding.cause) == is_end(locks.dump, finding.cause, starts)
+  } by {
+    if finding.cause is :deadlock(chain) { loop_is_reached_whole(locks.dump, starts, chain) }
+  }
+
+  findings.filter(finding => ahead.reaches(finding.cause))
+}
+
+pub spec fn is_end(dump: Dump, cause: Cause, starts: [ThreadId]) -> Bool {
+  match cause {
+    :deadlock(chain) => any id in chain { dump.is_ahead(id, starts) }
+    :holder(id) => dump.is_ahead(id, starts)
+    :unknown(lock) => any id: ThreadId { dump.is_ahead(id, starts) and dump.wants(id, lock) }
+  }
+}
+
+fn Ahead.reaches(self, cause: Cause) -> Bool {
   match cause {
     :deadlock(chain) => @threads.has(chain[0])
     :holder(id) => @threads.has(id)
@@ -162,4 +185,22 @@ proof fn no_chain_leaves(dump: Dump, threads: Set<ThreadId>, chain: [ThreadId], 
   decreases at
 
   if at > 0 { no_chain_leaves(dump, threads, chain, at - 1) }
+}
+
+proof fn loop_is_reached_whole(dump: Dump, starts: [ThreadId], chain: [ThreadId]) {
+  require dump.is_closed_loop(chain)
+  claim dump.is_ahead(chain[0], starts) == any id in chain { dump.is_ahead(id, starts) }
+
+  if chain.find_where(id => dump.is_ahead(id, starts)) is some(at) {
+    loop_leads_to_its_start(dump, starts, chain, at)
+  }
+}
+
+proof fn loop_leads_to_its_start(dump: Dump, starts: [ThreadId], chain: [ThreadId], at: Int) {
+  require dump.is_closed_loop(chain), 0 <= at < chain.size, dump.is_ahead(chain[at], starts)
+  claim dump.is_ahead(chain[0], starts)
+  decreases chain.size - at
+
+  holders_are_ahead(dump, starts, chain[at])
+  if at + 1 < chain.size { loop_leads_to_its_start(dump, starts, chain, at + 1) }
 }

@@ -34,7 +34,7 @@ fn wait_sections(report: Report, id: ThreadId) -> List<Row> {
     Row { ..row, detail: "{row.detail}, wanted by {hop.waiter}" }
   })
 
-  ends = report.findings.filter(finding => ahead.reaches(finding.cause))
+  ends = chains.ends(report.locks, report.findings, [id])
   section("waits for", direct)
     + section("then for", further)
     + section("ends at", ends.map(finding => rows.cause_row(report, finding.cause)))

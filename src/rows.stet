@@ -39,7 +39,24 @@ fn is_scheduler(function: Str) -> Bool {
     | "schedule_timeout" | "io_schedule"
 }
 
+// What a row stands for, whatever its words are.
+
+pub spec fn Row.is_thread(self, id: ThreadId) -> Bool { @link == :thread(id) and @threads == [id] }
+
+pub spec fn Row.is_cause(self, cause: Cause) -> Bool {
+  match cause {
+    :deadlock(chain) =>
+      @tone == :deadlock and @threads == chain and chain.size > 0 and @link == :deadlock(chain[0])
+    :holder(id) => @tone == :holder and @is_thread(id)
+    :unknown(lock) => @tone == :unknown and @threads.size == 0 and @link == :lock(lock)
+  }
+}
+
+pub spec fn Row.counts(self, count: Int) -> Bool { @label.bytes == signed_decimal(count) }
+
 pub fn thread_row(report: Report, id: ThreadId) -> Row {
+  claim result.is_thread(id) and result.tone == :plain
+
   Row {
     subject: thread_title(report, id),
     detail: activity(report, id),
@@ -64,6 +81,8 @@ fn describe_wait(report: Report, lock: Lock) -> Text {
 }
 
 pub fn cause_row(report: Report, cause: Cause) -> Row {
+  claim result.is_cause(cause)
+
   match cause {
     :deadlock(chain) => Row {
       subject: "Deadlock",
