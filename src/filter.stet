@@ -22,14 +22,45 @@ pub fn Filter.with_next_motion(self) -> Filter {
   Filter { ..self, motion: Motion.all.get(next) }
 }
 
+fn Filter.part(self) -> Text { @function.trim().lower_ascii() }
+
+pub spec fn Filter.keeps(self, freeze: Freeze, report: Report, id: ThreadId) -> Bool {
+  report.locks.dump.threads.get(id) is some(thread)
+    and (@function.is_blank() or has_call(thread, @part()))
+    and (if @motion is some(wanted) { motion.is_right(wanted, freeze.reports, id) })
+}
+
+spec fn has_call(thread: Thread, part: [u8]) -> Bool {
+  any call in thread.calls { call.function.bytes.lower_ascii().contains(part) }
+}
+
 pub fn Filter.select(self, freeze: Freeze, report: Report) -> Set<ThreadId> {
-  part = @function.trim().lower_ascii()
+  claim every id: ThreadId { result.has(id) == @keeps(freeze, report, id) }
+
+  // The harm: rows are missing, and the screen doesn't say that a filter is on.
+  claim if not @is_on() {
+    every id, _ in report.locks.dump.threads { result.has(id) }
+  }
+
+  part = @part()
   var chosen = Set.of(report.locks.dump.threads.keys())
-  if not part.is_empty() { chosen.retain(id => calls(report.thread(id), part)) }
+  if not @function.is_blank() { chosen.retain(id => calls(report.thread(id), part)) }
+  prove every id: ThreadId {
+    chosen.has(id)
+      == (report.locks.dump.threads.get(id) is some(thread)
+        and (@function.is_blank() or has_call(thread, part)))
+  }
+
   if @motion is some(wanted) { chosen.retain(id => freeze.motion(id) == wanted) }
+  prove every id in chosen {
+    if @motion is some(wanted) { motion.is_right(wanted, freeze.reports, id) }
+  }
+
   chosen
 }
 
 fn calls(thread: Thread, part: Str) -> Bool {
+  claim result == has_call(thread, part)
+
   thread.calls.any(call => call.function.lower_ascii().contains(part))
 }

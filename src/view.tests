@@ -156,6 +156,11 @@ test "a holder that the filter hides can still be stepped to" {
   expect title_after("2/drm_ioctl\r\r\r").starts_with("Thread 612 ")
 }
 
+test "a filter that's only a space of any kind hides nothing" {
+  space = each(" ", "\u{a0}", "\u{3000}", "\u{200b}")
+  expect lines_after("/{space}\r") == lines_after("")
+}
+
 test "keys that are typed into the filter aren't commands" {
   lines = lines_after("/q2/")
   expect lines[1].starts_with("[1 Causes]") and lines.last() == "Function: q2/"
