@@ -1,9 +1,9 @@
 // The pages about one thread, lock, group or deadlock.
 import ./chains { Hop }
-import ./dump { Lock, Stack, ThreadId }
+import ./dump { Dump, Lock, Stack, ThreadId }
 import ./freeze { Freeze }
 import ./report { Report }
-import ./rows { Row }
+import ./rows { Page, Row, has_link }
 
 // The first row leads to the holder, so that Enter alone walks along a chain.
 pub fn thread_page(freeze: Freeze, report: Report, id: ThreadId) -> List<Row> {
@@ -67,23 +67,51 @@ fn history(freeze: Freeze, id: ThreadId) -> List<Row> {
   lines
 }
 
+// The holders come first, and then the waiters.
+pub spec fn is_lock_page(shown: [Row], dump: Dump, lock: Lock) -> Bool {
+  any end in 1..=shown.size {
+    (every id: ThreadId { has_link(shown[..end], :thread(id)) == dump.holds(id, lock) })
+      and (every id: ThreadId { has_link(shown[end..], :thread(id)) == dump.wants(id, lock) })
+      and shown[0].label == "held by"
+      and (end == shown.size or shown[end].label == "wanted by")
+      and (shown[0].tone == :unknown) == every id: ThreadId { not dump.holds(id, lock) }
+  }
+}
+
 pub fn lock_page(report: Report, lock: Lock) -> List<Row> {
+  claim is_lock_page(result, report.locks.dump, lock)
+
   var holders = thread_rows(report, report.locks.holders_of(lock))
   if holders.is_empty() {
     holders.push(Row { ..rows.cause_row(report, :unknown(lock)), link: none })
   }
 
-  section("held by", holders)
-    + section("wanted by", thread_rows(report, report.locks.waiters_for(lock)))
+  held_by = section("held by", holders)
+  wanted_by = section("wanted by", thread_rows(report, report.locks.waiters_for(lock)))
+  prove (held_by + wanted_by)[..held_by.size] == held_by
+  prove (held_by + wanted_by)[held_by.size..] == wanted_by
+  held_by + wanted_by
+}
+
+// It opens every thread that has the stack, and no other.
+pub spec fn is_group_page(shown: [Row], dump: Dump, stack: Stack) -> Bool {
+  every id: ThreadId {
+    has_link(shown, :thread(id))
+      == (dump.threads.get(id) is some(thread) and thread.stack() == stack)
+  }
 }
 
 // The stack comes first, since a group can have hundreds of threads.
 pub fn group_page(report: Report, stack: Stack) -> List<Row> {
+  claim is_group_page(result, report.locks.dump, stack)
+
   section("stack", stack.map(function => Row { subject: function }))
     + section("threads", thread_rows(report, report.groups[stack]))
 }
 
 pub fn deadlock_page(report: Report, chain: [ThreadId]) -> List<Row> {
+  claim result.size == chain.size and every at, id in chain { result[at].is_thread(id) }
+
   var members = List<Row>()
   for at, id in chain {
     next = chain[(at + 1) % chain.size]
@@ -95,11 +123,22 @@ pub fn deadlock_page(report: Report, chain: [ThreadId]) -> List<Row> {
 }
 
 fn thread_rows(report: Report, ids: Set<ThreadId>) -> List<Row> {
+  claim result.size == ids.size
+  claim every id: ThreadId { has_link(result, :thread(id)) == ids.has(id) }
+  claim every row in result { row.tone == :plain }
+
   ids.keys().sorted().map(id => rows.thread_row(report, id))
 }
 
 // Puts a heading in the margin of the first row.
 fn section(heading: Str, take members: List<Row>) -> List<Row> {
+  claim result.size == members.size
+  claim every at, row in members {
+    result[at] == Row { ..row, label: if at == 0 { heading } else { row.label } }
+  }
+
+  claim every page: Page { has_link(result, page) == has_link(members, page) }
+
   if not members.is_empty() { members[0].label = heading }
   members
 }

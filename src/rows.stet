@@ -54,6 +54,10 @@ pub spec fn Row.is_cause(self, cause: Cause) -> Bool {
 
 pub spec fn Row.counts(self, count: Int) -> Bool { @label.bytes == signed_decimal(count) }
 
+pub spec fn has_link(shown: [Row], page: Page) -> Bool {
+  any row in shown { row.link == page }
+}
+
 pub fn thread_row(report: Report, id: ThreadId) -> Row {
   claim result.is_thread(id) and result.tone == :plain
 
