@@ -35,6 +35,10 @@ pub fn follow(locks: Locks, starts: [ThreadId]) -> Ahead {
 
   claim every lock in result.wanted { has_hops(locks.dump, result.hops, lock) }
 
+  claim every id: ThreadId {
+    result.threads.has(id) == (starts.has(id) or any hop in result.hops { hop.holder == id })
+  }
+
   // A hop leads only to a recorded holder, and is unknown only if there's none.
   claim every hop in result.hops {
     is_recorded(locks.dump, hop) and result.threads.has(hop.waiter)
@@ -130,7 +134,10 @@ fn Ahead.reaches(self, cause: Cause) -> Bool {
 // found has a chain. And whoever a found thread waits for is found too, so no chain is cut short.
 
 spec fn is_sound(dump: Dump, starts: [ThreadId], ahead: Ahead) -> Bool {
-  has_true_hops(dump, ahead) and every id in ahead.threads { dump.is_ahead(id, starts) }
+  has_true_hops(dump, ahead) and every id in ahead.threads {
+    dump.is_ahead(id, starts)
+      and (starts.has(id) or any lock in ahead.wanted { dump.holds(id, lock) })
+  }
 }
 
 spec fn has_true_hops(dump: Dump, ahead: Ahead) -> Bool {

@@ -5,8 +5,59 @@ import ./freeze { Freeze }
 import ./report { Report }
 import ./rows { Page, Row, has_link }
 
+// It opens every thread that this one waits for, however far along the chain, and no other.
+pub spec fn has_whole_chain(shown: [Row], dump: Dump, id: ThreadId) -> Bool {
+  every other: ThreadId {
+    if other != id {
+      has_link(shown, :thread(other)) == dump.is_ahead(other, [id])
+    }
+  }
+}
+
+// If the thread wants a lock, there's a row for each cause at which its waits end.
+pub spec fn has_every_end(shown: [Row], report: Report, id: ThreadId) -> Bool {
+  every finding in report.findings {
+    if is_waiting(report.locks.dump, id) and chains.is_end(report.locks.dump, finding.cause, [id]) {
+      any row in shown { row.is_cause(finding.cause) }
+    }
+  }
+}
+
+// Nothing else is marked as a cause.
+pub spec fn blames_only_ends(shown: [Row], report: Report, id: ThreadId) -> Bool {
+  every row in shown { row.tone == :plain or is_end_row(row, report, id) }
+}
+
+spec fn is_end_row(row: Row, report: Report, id: ThreadId) -> Bool {
+  any finding in report.findings {
+    row.is_cause(finding.cause) and chains.is_end(report.locks.dump, finding.cause, [id])
+  }
+}
+
+spec fn is_waiting(dump: Dump, id: ThreadId) -> Bool {
+  any lock: Lock { dump.wants(id, lock) }
+}
+
+pub spec fn is_thread_page(shown: [Row], report: Report, id: ThreadId) -> Bool {
+  has_whole_chain(shown, report.locks.dump, id)
+    and has_every_end(shown, report, id)
+    and blames_only_ends(shown, report, id)
+}
+
+spec fn says_nothing_of_waits(shown: [Row]) -> Bool {
+  every row in shown { row.tone == :plain and row.link is not some(:thread(_)) }
+}
+
 // The first row leads to the holder, so that Enter alone walks along a chain.
 pub fn thread_page(freeze: Freeze, report: Report, id: ThreadId) -> List<Row> {
+  claim is_thread_page(result, report, id)
+
+  wait_sections(report, id) + own_sections(freeze, report, id)
+}
+
+fn own_sections(freeze: Freeze, report: Report, id: ThreadId) -> List<Row> {
+  claim says_nothing_of_waits(result)
+
   thread = report.thread(id)
   stack = thread.stack()
   group = Row {
@@ -15,34 +66,94 @@ pub fn thread_page(freeze: Freeze, report: Report, id: ThreadId) -> List<Row> {
   }
 
   calls = thread.calls.map(call => Row { subject: call.function + call.offset })
-  wait_sections(report, id)
-    + section("holds", thread.holds.map(lock => held_lock_row(report, lock)))
+  section("holds", thread.holds.map(lock => held_lock_row(report, lock)))
     + section("group", [group])
     + section("stack", calls)
     + section("dumps", history(freeze, id))
 }
 
 fn wait_sections(report: Report, id: ThreadId) -> List<Row> {
+  claim has_whole_chain(result, report.locks.dump, id)
+  claim has_every_end(result, report, id)
+  claim blames_only_ends(result, report, id)
+
   if report.thread(id).wants.is_empty() {
     return section("waits for", [Row { subject: "no recorded lock" }])
   }
 
+  hop_sections(report, id) + end_section(report, id)
+}
+
+fn hop_sections(report: Report, id: ThreadId) -> List<Row> {
+  claim has_whole_chain(result, report.locks.dump, id)
+  claim blames_only_ends(result, report, id)
+
   ahead = chains.follow(report.locks, [id])
   direct = ahead.hops.filter(hop => hop.waiter == id).map(hop => hop_row(report, hop))
-  further = ahead.hops.filter(hop => hop.waiter != id).map(hop => {
-    row = hop_row(report, hop)
-    Row { ..row, detail: "{row.detail}, wanted by {hop.waiter}" }
-  })
+  further = ahead.hops.filter(hop => hop.waiter != id).map(hop => further_row(report, hop))
+
+  prove every other: ThreadId {
+    has_link(direct, :thread(other))
+      == any hop in ahead.hops { hop.waiter == id and hop.holder == other }
+  }
+
+  prove every other: ThreadId {
+    has_link(further, :thread(other))
+      == any hop in ahead.hops { hop.waiter != id and hop.holder == other }
+  }
+
+  prove every hop in ahead.hops {
+    every row: Row {
+      if is_hop(row, hop) { row.tone == :plain or is_end_row(row, report, id) }
+    }
+  } by {
+    prove if hop.holder is none { report.locks.dump.is_unknown(hop.lock) }
+    prove chains.is_end(report.locks.dump, :unknown(hop.lock), [id])
+  }
+
+  prove every row in direct {
+    any hop in ahead.hops { is_hop(row, hop) }
+  }
+
+  prove every row in further {
+    any hop in ahead.hops { is_hop(row, hop) }
+  }
+
+  prove blames_only_ends(direct, report, id)
+  prove blames_only_ends(further, report, id)
+  section("waits for", direct) + section("then for", further)
+}
+
+fn end_section(report: Report, id: ThreadId) -> List<Row> {
+  claim has_every_end(result, report, id)
+  claim blames_only_ends(result, report, id)
+  claim every other: ThreadId {
+    if has_link(result, :thread(other)) { report.locks.dump.is_ahead(other, [id]) }
+  }
 
   ends = chains.ends(report.locks, report.findings, [id])
-  section("waits for", direct)
-    + section("then for", further)
-    + section("ends at", ends.map(finding => rows.cause_row(report, finding.cause)))
+  section("ends at", ends.map(finding => rows.cause_row(report, finding.cause)))
+}
+
+spec fn is_hop(row: Row, hop: Hop) -> Bool {
+  match hop.holder {
+    some(holder) => row.is_thread(holder) and row.tone == :plain
+    none => row.is_cause(:unknown(hop.lock))
+  }
 }
 
 fn hop_row(report: Report, hop: Hop) -> Row {
+  claim is_hop(result, hop)
+
   holder = hop.holder else return rows.cause_row(report, :unknown(hop.lock))
   Row { ..rows.thread_row(report, holder), detail: "holds {hop.lock}" }
+}
+
+fn further_row(report: Report, hop: Hop) -> Row {
+  claim is_hop(result, hop)
+
+  row = hop_row(report, hop)
+  Row { ..row, detail: "{row.detail}, wanted by {hop.waiter}" }
 }
 
 fn held_lock_row(report: Report, lock: Lock) -> Row {
@@ -56,6 +167,8 @@ fn held_lock_row(report: Report, lock: Lock) -> Row {
 
 // Returns how the thread moved, and then what it was doing in each dump.
 fn history(freeze: Freeze, id: ThreadId) -> List<Row> {
+  claim says_nothing_of_waits(result)
+
   if not freeze.has_several_dumps() { return [] }
 
   var lines: List<Row> = [Row { subject: freeze.motion(id).phrase }]
