@@ -20,8 +20,14 @@ pub type App {
   pub is_typing: Bool = false,
   trail: List<Visit> = [],
 }
+  // What's shown is never left over from another page, dump or filter.
+  claim @dump_at < @freeze.reports.size
+    and @sheet == pages.sheet_for(@freeze, @dump_at, @page, @filter)
 
 pub fn App.new(take freeze: Freeze) -> App {
+  claim identical(result.freeze.reports, freeze.reports)
+  claim result.dump_at == 0 and result.page == :causes and not result.filter.is_on()
+
   sheet = pages.sheet_for(freeze, 0, :causes, Filter {})
   var app = App { freeze: Frozen.of(freeze), sheet: Frozen.of(sheet) }
   app.select(0)
@@ -41,7 +47,7 @@ pub fn App.link(self) -> Page? { @sheet.rows.get(@selected)?.link }
 
 pub fn App.show_list(edit self, take list: Page) {
   @trail.clear()
-  @go_to(Visit { page: list })
+  @go_to(Visit { page: list }, @dump_at, @filter)
 }
 
 pub fn App.select(edit self, row: Size) {
@@ -50,27 +56,28 @@ pub fn App.select(edit self, row: Size) {
 }
 
 pub fn App.open_selected(edit self) {
+  // No filter keeps a row from being opened.
+  claim if (old self).link() is some(link) { @page == link and @dump_at == old @dump_at }
+
   page = @link() else return
   @trail.push(@visit())
-  @go_to(Visit { page })
+  @go_to(Visit { page }, @dump_at, @filter)
 }
 
 pub fn App.go_back(edit self) {
-  if @trail.pop() is some(visit) { @go_to(visit) }
+  if @trail.pop() is some(visit) { @go_to(visit, @dump_at, @filter) }
 }
 
 // A filter shows only on a list, so this goes back to one.
 pub fn App.set_filter(edit self, take filter: Filter) {
   list = @trail.first() else @visit()
   @trail.clear()
-  @filter = filter
-  @go_to(list)
+  @go_to(list, @dump_at, filter)
 }
 
 // Shows the same page in the next dump, or with a `step` of -1 the previous one, wrapping around.
 pub fn App.switch_dump(edit self, step: Int) {
-  @dump_at = (@dump_at + step).floor_mod(@freeze.reports.size)
-  @go_to(@visit())
+  @go_to(@visit(), (@dump_at + step).floor_mod(@freeze.reports.size), @filter)
 }
 
 fn App.visit(self) -> Visit { Visit { page: @page, selected: @selected, link: @link() } }
@@ -79,9 +86,12 @@ fn App.sheet_for(self, page: Page) -> Frozen<Sheet> {
   Frozen.of(pages.sheet_for(@freeze, @dump_at, page, @filter))
 }
 
-fn App.go_to(edit self, visit: Visit) {
-  @sheet = @sheet_for(visit.page)
+// The sheet and all that it depends on change together.
+fn App.go_to(edit self, visit: Visit, dump_at: Size, take filter: Filter) {
+  @sheet = Frozen.of(pages.sheet_for(@freeze, dump_at, visit.page, filter))
   @page = visit.page
+  @dump_at = dump_at
+  @filter = filter
   @select(visit.row_in(@sheet))
 }
 

@@ -103,8 +103,26 @@ fn Ahead.add_wait(edit self, locks: Locks, waiter: ThreadId, lock: Lock) {
 pub fn ends(locks: Locks, findings: [Finding], starts: [ThreadId]) -> List<Finding> {
   proved require causes.are_right(findings, locks.dump)
   claim result == findings.filter(finding => is_end(locks.dump, finding.cause, starts))
+  claim if every id, _ in locks.dump.threads { starts.has(id) } { result == findings }
 
   ahead = follow(locks, starts)
+  prove if every id, _ in locks.dump.threads { starts.has(id) } {
+    every finding in findings { ahead.reaches(finding.cause) }
+  } by {
+    prove every id, _ in locks.dump.threads { ahead.threads.has(id) }
+    prove every lock: Lock {
+      if locks.dump.is_unknown(lock) { ahead.wanted.has(lock) }
+    }
+
+    prove every finding in findings {
+      if finding.cause is :deadlock(chain) { locks.dump.threads.has(chain[0]) }
+    }
+
+    prove every finding in findings {
+      if finding.cause is :holder(id) { locks.dump.threads.has(id) }
+    }
+  }
+
   prove every finding in findings {
     ahead.reaches(finding.cause) == is_end(locks.dump, finding.cause, starts)
   } by {

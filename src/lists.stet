@@ -51,6 +51,10 @@ pub fn cause_list(report: Report, chosen: Set<ThreadId>) -> List<Row> {
     ),
   )
 
+  claim if every id, _ in report.locks.dump.threads { chosen.has(id) } {
+    are_causes(result, report.findings)
+  }
+
   findings = chains.ends(report.locks, report.findings, chosen.keys())
   findings.map(finding => Row {
     ..rows.cause_row(report, finding.cause),

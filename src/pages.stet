@@ -1,6 +1,7 @@
 // What each page says about a dump. How that looks on a terminal is left to the view.
+import ./chains
 import ./details
-import ./dump { Lock, Stack, ThreadId }
+import ./dump { Chain, Dump, Lock, Stack, ThreadId }
 import ./filter { Filter }
 import ./freeze { Freeze }
 import ./lists
@@ -13,8 +14,77 @@ pub data Sheet { title: Text, rows: List<Row>, if_empty: Text = no_match }
 
 const no_match = "Nothing here matches the filter."
 
+// A filter decides which rows a list has, and nothing about their counts.
+spec fn is_list(shown: [Row], report: Report, page: Page, chosen: Set<ThreadId>) -> Bool {
+  match page {
+    :causes => lists.are_causes(
+      shown,
+      report.findings.filter(
+        finding => chains.is_end(report.locks.dump, finding.cause, chosen.keys())
+      ),
+    )
+    :threads => lists.are_ranks(shown, report.ranks.filter(rank => chosen.has(rank.id)))
+    :groups => lists.are_groups(shown, report.groups, chosen)
+    else => true
+  }
+}
+
+// The other pages don't depend on the filter. They're empty if what they're about isn't in the
+// dump.
+spec fn is_detail(shown: [Row], report: Report, page: Page) -> Bool {
+  dump = report.locks.dump
+  match page {
+    :causes | :threads | :groups => true
+    :thread(id) => if dump.threads.has(id) {
+      details.is_thread_page(shown, report, id)
+    } else {
+      shown.size == 0
+    }
+    :lock(lock) => if any id: ThreadId { dump.holds(id, lock) or dump.wants(id, lock) } {
+      details.is_lock_page(shown, dump, lock)
+    } else {
+      shown.size == 0
+    }
+    :group(stack) => details.is_group_page(shown, dump, stack)
+    :deadlock(id) => if dump.is_on_closed_loop(id) {
+      is_loop(shown, dump, id)
+    } else {
+      shown.size == 0
+    }
+  }
+}
+
+spec fn is_loop(shown: [Row], dump: Dump, id: ThreadId) -> Bool {
+  any chain: Chain {
+    dump.is_closed_loop(chain.ids)
+      and chain.ids[0] == id
+      and shown.size == chain.ids.size
+      and every at, member in chain.ids { shown[at].is_thread(member) }
+  }
+}
+
 // The filter applies only to the lists, so it can't hide a step of a chain.
 pub fn sheet_for(freeze: Freeze, dump_at: Size, page: Page, filter: Filter) -> Sheet {
+  require dump_at < freeze.reports.size
+  spec shown = freeze.reports[dump_at]
+  claim is_list(result.rows, shown, page, filter.select(freeze, shown))
+  claim is_detail(result.rows, shown, page)
+
+  // The harm: she's told of a deadlock that isn't there, or the first screen leaves one out.
+  claim if page == :causes or page is :thread(_) {
+    every row in result.rows {
+      if row.tone == :deadlock { shown.locks.dump.is_closed_loop(row.threads) }
+    }
+  }
+
+  claim if page == :causes and not filter.is_on() {
+    lists.are_causes(result.rows, shown.findings) and every id: ThreadId {
+      if shown.locks.dump.is_on_closed_loop(id) {
+        any row in result.rows { row.tone == :deadlock and row.threads.has(id) }
+      }
+    }
+  }
+
   report = freeze.reports[dump_at]
   match page {
     :causes => Sheet {
@@ -47,6 +117,8 @@ fn absent(title: Str, reason: Str) -> Sheet { Sheet { title, rows: [], if_empty:
 fn absent_thread(id: ThreadId) -> Sheet { absent("Thread {id}", "This thread isn't in this dump.") }
 
 fn thread_sheet(freeze: Freeze, report: Report, id: ThreadId) -> Sheet {
+  claim is_detail(result.rows, report, :thread(id))
+
   if not report.has_thread(id) { return absent_thread(id) }
 
   waiting = waits.behind_thread(report.locks, id).size
@@ -57,6 +129,8 @@ fn thread_sheet(freeze: Freeze, report: Report, id: ThreadId) -> Sheet {
 }
 
 fn lock_sheet(report: Report, lock: Lock) -> Sheet {
+  claim is_detail(result.rows, report, :lock(lock))
+
   title = "Lock {lock}"
   if report.locks.holders_of(lock).is_empty() and report.locks.waiters_for(lock).is_empty() {
     return absent(title, "This lock isn't in this dump.")
@@ -66,6 +140,8 @@ fn lock_sheet(report: Report, lock: Lock) -> Sheet {
 }
 
 fn group_sheet(report: Report, stack: Stack) -> Sheet {
+  claim is_detail(result.rows, report, :group(stack))
+
   title = "Group in {rows.stack_summary(stack)}"
   if not report.groups.has(stack) {
     return absent(title, "No thread has this stack in this dump.")
@@ -75,6 +151,8 @@ fn group_sheet(report: Report, stack: Stack) -> Sheet {
 }
 
 fn deadlock_sheet(report: Report, id: ThreadId) -> Sheet {
+  claim is_detail(result.rows, report, :deadlock(id))
+
   if not report.has_thread(id) { return absent_thread(id) }
   chain = waits.loop_from(report.locks, id)
     else return absent("Thread {id}", "Its recorded waits form no closed loop in this dump.")
