@@ -9,6 +9,7 @@ pub table Problem | message: LogLine {
   outside_thread  | "expected a `thread` line before this one"
   missing_name    | "expected the name of a function or a lock"
   not_utf8        | "the line isn't UTF-8"
+  inner_return    | "there's a carriage return inside this line, and only LF or CR LF can end one"
 }
 
 pub data BadLine { number: Int, problem: Problem }
@@ -27,6 +28,8 @@ pub fn read_dump(contents: [u8]) -> Dump {
 }
 
 fn add_line(edit threads: Map<ThreadId, Thread>, line: [u8]) {
+  // What follows it may be a line of its own, which would be lost in a comment or a name.
+  if line.has('\r') { fail Problem.inner_return }
   if line.is_empty() or line.starts_with("#") { return }
   (keyword, rest) = first_word(line)
   match keyword.utf8() else fail Problem.not_utf8 {

@@ -40,6 +40,15 @@ test "a line that can't be read is reported by its number" {
   expect read_dump("thread 1\nthread 01") fails BadLine { number: 2, problem: :repeated_id }
 }
 
+test "a carriage return can't hide a line inside another" {
+  line = each("thread 2 b", "# A comment.", "at f+0x10", "wants y")
+  expect read_dump("thread 1\n{line}\rholds x") fails BadLine { number: 2, problem: :inner_return }
+}
+
+test "a console's extra carriage returns at the ends of a line are harmless" {
+  expect read_dump("thread 1 a\r\r\n\rholds x\n\r") == read_dump("thread 1 a\nholds x")
+}
+
 test "a thread needs a number" {
   id = each("", "init", "-1", "1x", "9223372036854775808", "99999999999999999999")
   expect read_dump("thread {id}") fails BadLine { number: 1, problem: :bad_id }
