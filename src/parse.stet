@@ -1,6 +1,7 @@
 // Reads a dump's text. A line that's skipped could be the one that names a holder, so any line that
 // can't be read makes the whole dump fail.
 import ./dump { Call, Dump, Thread, ThreadId }
+import ./format
 
 pub table Problem | message: LogLine {
   unknown_keyword | "expected a line that starts with thread, at, holds, wants or #"
@@ -18,16 +19,33 @@ const blank = ascii_set(" \t")
 const byte_order_mark = "\u{feff}"
 
 pub fn read_dump(contents: [u8]) -> Dump {
+  // No line is skipped, and each call and lock goes to its own thread, spelled as it was written.
+  spec lines = format.lines_of(contents)
+  claim if succeeds {
+    format.are_all_known(lines) and format.are_as_written(result.threads, lines)
+  }
+
   var threads = Map<ThreadId, Thread>(), number = 0
   for line in (contents.strip_prefix(byte_order_mark) else contents).split('\n') {
+    invariant 0 <= number <= lines.size
+      and _rest.remaining().map(left => left.trim()) == lines[number..]
+    invariant format.are_all_known(lines[..number])
+      and format.are_as_written(threads, lines[..number])
+
+    spec before = threads
+    prove line.trim() == lines[number]
     number += 1
     add_line(edit threads, line.trim()) catch problem { fail BadLine { number, problem } }
+    prove lines[..number] == lines[..number - 1] + [lines[number - 1]]
+    proof format.one_more_line(before, threads, lines[..number - 1], lines[number - 1])
   }
 
   Dump { threads }
 }
 
 fn add_line(edit threads: Map<ThreadId, Thread>, line: [u8]) {
+  claim if succeeds { format.is_step(old threads, threads, line) }
+
   // What follows it may be a line of its own, which would be lost in a comment or a name.
   if line.has('\r') { fail Problem.inner_return }
   if line.is_empty() or line.starts_with("#") { return }
@@ -42,6 +60,8 @@ fn add_line(edit threads: Map<ThreadId, Thread>, line: [u8]) {
 }
 
 fn first_word(line: [u8]) -> ([u8], [u8]) {
+  claim result.0 == format.keyword_of(line) and result.1 == format.rest_of(line)
+
   end = line.find_in(blank) else line.size
   (line[..end], line[end..].trim())
 }
@@ -68,6 +88,8 @@ fn read_name(bytes: [u8]) -> Str {
 }
 
 fn read_call(frame: Str) -> Call {
+  claim if succeeds { result.function + result.offset == frame }
+
   (function, _) = frame.cut_text("+0x")
   if function.is_empty() { fail Problem.missing_name }
   Call { function, offset: frame[function.size..] }

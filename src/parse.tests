@@ -66,3 +66,60 @@ test "only a thread's name may be broken UTF-8" {
     problem: :not_utf8,
   }
 }
+
+// Names are made of these, so that they differ in ways that a parser might be tempted to tidy.
+table Piece | spelling: Str {
+  lower     | "lock"
+  upper     | "LOCK"
+  address   | "@ffff0010"
+  member    | "&dev->"
+  spaces    | "a  \tb"
+  hash      | "#1"
+  keyword   | "holds x"
+  accent    | "É"
+}
+
+type Pieces = List<Piece> where it.size <= 4
+data Draft { name: Pieces, calls: List<(Pieces, Bool)>, holds: List<Pieces>, wants: List<Pieces> }
+
+fn spell(pieces: Pieces) -> Text {
+  if pieces.is_empty() { "x" } else { pieces.map(piece => piece.spelling).join("") }
+}
+
+// The claims allow any dump to be refused, and leave out names and where an offset starts.
+test "a dump that's written out is read back exactly" (drafts: List<Draft>) {
+  var text = "", threads = Map<ThreadId, Thread>()
+  for at, draft in drafts {
+    thread = Thread {
+      name: spell(draft.name),
+      calls: draft.calls.map(((pieces, has_offset)) => Call {
+        function: spell(pieces),
+        offset: if has_offset { "+0xA8/0x1c0 [Mod+0x1]" } else { "" },
+      }),
+      holds: Set.of(draft.holds.map(pieces => spell(pieces))),
+      wants: Set.of(draft.wants.map(pieces => spell(pieces))),
+    }
+
+    id = at * 4_194_304
+    text.add("thread {id} {thread.name}\n")
+    for lock in thread.wants { text.add("  wants {lock}\n") }
+    for call in thread.calls { text.add("  at {call.function}{call.offset}\n") }
+    for lock in thread.holds { text.add("  holds {lock}\n\n") }
+    threads[id] = thread
+  }
+
+  expect read_dump(text).threads == threads
+}
+
+test "the first bad line of a long dump is reported by its own number" {
+  (bad, problem) = each(
+    (concat(["Wants x"]), Problem.unknown_keyword),
+    (concat(["thread 7"]), Problem.repeated_id),
+    (concat([[0xff], " x"]), Problem.not_utf8),
+  )
+  good = List.filled_by(500, id => "# Next.\r\nthread {id}\n  at f\n\n").join("")
+  expect read_dump(concat([good, bad, each("", "\nworse\n")])) fails BadLine {
+    number: 2001,
+    problem,
+  }
+}
