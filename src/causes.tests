@@ -29,22 +29,37 @@ test "the cause that holds up the most comes first, and a deadlock wins a tie" {
 
 test "a dump in which nobody waits has no cause" { expect causes_of(["holds a", ""]).is_empty() }
 
-test "every thread that waits is counted under the causes at which its waits end" (world: World) {
-  dump = worlds.dump_of(world)
+fn expect_counts_of_model(dump: Dump) {
   pairs = worlds.all_waits(dump)
+  findings = rank_causes(Locks(dump))
   var explained = Set<ThreadId>()
-  for finding in rank_causes(Locks(dump)) {
-    held_up = dump.threads.keys().filter(id => match finding.cause {
-      :deadlock(chain) => chain.any(member => pairs.has((id, member)))
-      :holder(holder) => pairs.has((id, holder))
-      :unknown(lock) => dump.threads.any(
-        (last, thread) => thread.wants.has(lock) and (last == id or pairs.has((id, last)))
-      )
-    })
-
+  for finding in findings {
+    held_up = worlds.held_up_by(dump, pairs, finding.cause)
     expect finding.waiting == held_up.size and finding.waiting > 0
     explained.extend(held_up)
   }
 
   expect dump.threads.all((id, thread) => thread.wants.is_empty() or explained.has(id))
+  expect Set.of(findings.map(finding => finding.cause)).size == findings.size
+}
+
+test "every thread that waits is counted under the causes at which its waits end" (world: World) {
+  expect_counts_of_model(worlds.dump_of(world))
+}
+
+test "so is every thread of a crowd" {
+  dump = worlds.crowd(each(1, 2, 3))
+  expect rank_causes(Locks(dump)).size > 30
+  expect_counts_of_model(dump)
+}
+
+test "a cause counts hundreds of threads along one chain" {
+  tail = List.filled_by(300, at => "wants lock{at}, holds lock{at + 1}")
+  (head, cause, waiting) = each(
+    ("holds lock0", Cause.holder(1), 300),
+    ("", Cause.unknown("lock0"), 300),
+    ("holds lock0, wants lock0", Cause.deadlock([1]), 301),
+  )
+  threads: List<Str> = [head]
+  expect causes_of(threads + tail.map(lines => lines[..])) == [(cause, waiting)]
 }

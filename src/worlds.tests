@@ -1,5 +1,7 @@
-// Small dumps for tests, and a slow model of their waits that shares no code with the
+// Dumps for tests, and a slow model of their waits that shares no code with the
 // program.
+import random
+import ./causes { Cause }
 import ./dump { Call, Dump, Thread, ThreadId }
 import ./locks { Locks }
 import ./parse
@@ -35,6 +37,37 @@ pub fn dump_of(world: World) -> Dump {
   Dump { threads }
 }
 
+// A dump of a phone's size, with dozens of causes and groups. A thread mostly wants a lock of one
+// of its neighbors, which makes chains and loops.
+pub fn crowd(seed: u16) -> Dump {
+  var rng = random.new(u64(seed)), threads = Map<ThreadId, Thread>()
+  for at in 0..200 {
+    var thread = Thread { name: "worker", calls: [Call { function: "f{rng.below(80)}" }] }
+    if rng.below(8) > 0 { thread.holds.add("lock{at}") }
+    if rng.below(8) == 0 { thread.holds.add("lock{at + 1}") }
+    for odds in [1, 8] {
+      if rng.below(4 * odds) < 3 { thread.wants.add("lock{at + rng.below(9) - 4}") }
+    }
+
+    threads[at * 37 % 211] = thread
+  }
+
+  Dump { threads }
+}
+
+// Returns the threads that wait at this cause, or behind one that does.
+pub fn held_up_by(dump: Dump, pairs: Set<(ThreadId, ThreadId)>, cause: Cause) -> List<ThreadId> {
+  ids = dump.threads.keys()
+  match cause {
+    :deadlock(chain) => ids.filter(id => chain.any(member => pairs.has((id, member))))
+    :holder(holder) => ids.filter(id => pairs.has((id, holder)))
+    :unknown(lock) => {
+      waiters = ids.filter(id => dump.threads[id].wants.has(lock))
+      ids.filter(id => waiters.any(last => last == id or pairs.has((id, last))))
+    }
+  }
+}
+
 pub fn waits_directly(dump: Dump, waiter: ThreadId, holder: ThreadId) -> Bool {
   dump.threads[waiter].wants.has_any(dump.threads[holder].holds)
 }
@@ -51,8 +84,9 @@ pub fn all_waits(dump: Dump) -> Set<(ThreadId, ThreadId)> {
 
   for via in ids {
     for from in ids {
+      if not pairs.has((from, via)) { continue }
       for to in ids {
-        if pairs.has((from, via)) and pairs.has((via, to)) { pairs.add((from, to)) }
+        if pairs.has((via, to)) { pairs.add((from, to)) }
       }
     }
   }
