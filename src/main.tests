@@ -4,12 +4,11 @@ import system { FakeDisk, FakeEnv, FakeLog, FakeStdin, FakeStdout }
 import unix { FakeTerminal }
 import extra/tui
 
+const first_dump = "thread 1 init\n at wait+0x8\n wants x\nthread 2 touch\n at poll\n holds x\n"
+
 fn disk_with_dumps() -> FakeDisk {
   var disk = FakeDisk.new()
-  disk.write_file(
-    "a.txt",
-    "thread 1 init\n at wait+0x8\n wants x\nthread 2 touch\n at poll\n holds x\n",
-  )
+  disk.write_file("a.txt", first_dump)
   disk
 }
 
@@ -74,6 +73,40 @@ test "several dumps are loaded" with Env = FakeEnv { vars: Map(), arguments: ["a
   Fs.write_file("b.txt", "thread 1 init\n")
   Stdin.after(1s, "q")
   expect main() == 0 and last_screen().starts_with("Dump 1 of 2")
+}
+
+const four_dumps: List<Text> = ["a.txt", "b.txt", "c.txt", "d.txt"]
+
+// The later dumps are copies of the first.
+fn write_four_dumps() {
+  for name in four_dumps[1..] { Fs.write_file(name, first_dump) }
+}
+
+test "every dump is loaded and compared, in the order that they're named"
+    with Env = FakeEnv { vars: Map(), arguments: four_dumps } {
+  run_as_written()
+  write_four_dumps()
+  Fs.write_file("d.txt", first_dump.replace("poll", "read"))
+  Stdin.after(1s, "[")
+  Stdin.after(2s, "q")
+  expect main() == 0 and last_screen().starts_with("Dump 4 of 4  d.txt")
+  row = last_screen().lines()[3]
+  expect row.contains("2 touch") and row.contains("read") and row.contains("moved")
+}
+
+test "a bad line stops the program, however far into whichever dump"
+    with Env = FakeEnv { vars: Map(), arguments: four_dumps } {
+  write_four_dumps()
+  name = each(four_dumps)
+  Fs.write_file(name, first_dump + " at __schedule+0x48/0x394\n".repeat(5000) + "hold x")
+  expect main() == 1 and Log.lines.size == 1
+  expect Log.lines[0].starts_with("blockers: {name}:5007: expected a line that starts with")
+}
+
+test "a dump can't be named again after another"
+    with Env = FakeEnv { vars: Map(), arguments: ["a.txt", "b.txt", "c.txt", "b.txt"] } {
+  write_four_dumps()
+  expect main() == 1 and Log.lines == ["blockers: b.txt: this dump is named twice"]
 }
 
 test "a dump can't be compared with itself"

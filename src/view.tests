@@ -184,6 +184,12 @@ test "] and [ go around the dumps" {
   expect lines_after("[", both_samples())[0].starts_with("Dump 2 of 2")
 }
 
+test "] and [ go opposite ways through three dumps, and the page goes with them" {
+  dumps = "thread 1 a\x0cthread 1 b\x0cthread 1 c"
+  (keys, name) = each(("]", "b"), ("]]", "c"), ("]]]", "a"), ("[", "c"), ("[[", "b"))
+  expect title_after("2\r{keys}", dumps).starts_with("Thread 1 {name},")
+}
+
 test "the selection follows its thread to another dump" {
   dumps = "thread 1 a\nthread 2 b\n\x0cthread 1 a\nwants x\nthread 2 b\nholds x"
   expect title_after("2{down}]\r", dumps).starts_with("Thread 2 b")
@@ -404,6 +410,10 @@ test "no keys lead to a panic, a selection off the page, a changed count or a fa
     session.send_keys(press.keys, uses_alt: false)
     _ = render(edit session, edit app)
     expect app.selected < max(app.sheet.rows.size, 1)
+
+    previewed = if app.depth() == 0 { app.link() } else { none }
+    expect app.preview?.rows
+      == previewed.map(page => pages.sheet_for(app.freeze, app.dump_at, page, app.filter).rows)
 
     pairs = worlds.all_waits(dumps[app.dump_at])
     for row in app.sheet.rows {

@@ -1,0 +1,57 @@
+// The claims say which rows a page has. These tests are about their words and their order.
+import ./parse
+import ./worlds { World }
+
+fn expect_thread_pages_of_model(dump: Dump) {
+  pairs = worlds.all_waits(dump)
+  freeze = Freeze([Report("dump", dump)])
+  for id, thread in dump.threads {
+    sheet = sheet_for(freeze, 0, :thread(id), Filter {})
+    behind = pairs.count(((from, to)) => to == id and from != id)
+    expect sheet.title == "Thread {id} worker, with {behind} waiting behind it"
+    expect sheet.rows[0].label == "waits for"
+
+    // The first section has the thread's own waits, so Enter never skips a step of the chain.
+    var expected = List<(Page?, Text)>()
+    for lock in thread.wants {
+      holders = dump.threads.keys().filter(other => dump.threads[other].holds.has(lock))
+      if holders.is_empty() { expected.push((:lock(lock), "no recorded holder of {lock}")) }
+      for holder in holders { expected.push((:thread(holder), "holds {lock}")) }
+    }
+
+    if expected.is_empty() { expected.push((none, "")) }
+    expect sheet.rows[..expected.size].map(row => (row.link, row.detail)) == expected
+    expect sheet.rows[1..expected.size].all(row => row.label == "")
+    expect sheet.rows[expected.size].label != ""
+  }
+}
+
+test "a thread's page has its rank's count, and starts with its own holders" (world: World) {
+  expect_thread_pages_of_model(worlds.dump_of(world))
+}
+
+test "so does each page of a crowd" { expect_thread_pages_of_model(worlds.crowd(each(1, 2, 3))) }
+
+test "a waiter's row names a holder only if it's the one that's recorded" (world: World) {
+  dump = worlds.dump_of(world)
+  for row in sheet_for(Freeze([Report("dump", dump)]), 0, :threads, Filter {}).rows {
+    phrases = dump.threads[row.threads[0]].wants.map(lock => {
+      match dump.threads.keys().filter(other => dump.threads[other].holds.has(lock)) {
+        [] => "waits for an unknown holder of {lock}"
+        [holder] => "waits for {holder} worker"
+        holders => "waits for {holders.size} holders of {lock}"
+      }
+    })
+
+    expect row.subject == "{row.threads[0]} worker"
+    if not phrases.is_empty() { expect row.detail == phrases.join("; ") }
+  }
+}
+
+test "a thread's page says where it was in each of four dumps" {
+  dumps = ["f", "f", "g", "f"].map(function => parse.read_dump("thread 1\nat {function}"))
+  freeze = Freeze(dumps.map(dump => Report("dump", dump)))
+  history = sheet_for(freeze, each(0, 1, 2, 3), :thread(1), Filter {}).rows.last_items(5)
+  expect history.map(row => "{row.subject} {row.detail}")
+    == ["moved ", "in dump 1 f", "in dump 2 f", "in dump 3 g", "in dump 4 f"]
+}
