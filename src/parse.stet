@@ -29,14 +29,14 @@ pub fn read_dump(contents: [u8]) -> Dump {
   for line in (contents.strip_prefix(byte_order_mark) else contents).split('\n') {
     invariant 0 <= number <= lines.size
       and _rest.remaining().map(left => left.trim()) == lines[number..]
+
+    // The threads are just what the lines so far say.
     invariant format.are_all_known(lines[..number])
       and format.are_as_written(threads, lines[..number])
 
     spec before = threads
-    prove line.trim() == lines[number]
     number += 1
     add_line(edit threads, line.trim()) catch problem { fail BadLine { number, problem } }
-    prove lines[..number] == lines[..number - 1] + [lines[number - 1]]
     proof format.one_more_line(before, threads, lines[..number - 1], lines[number - 1])
   }
 
