@@ -99,6 +99,7 @@ test "a bad line stops the program, however far into whichever dump"
   write_four_dumps()
   name = each(four_dumps)
   Fs.write_file(name, first_dump + " at __schedule+0x48/0x394\n".repeat(5000) + "hold x")
+  Stdin.after(1s, "q")  // If the line were skipped, the program would wait for a key.
   expect main() == 1 and Log.lines.size == 1
   expect Log.lines[0].starts_with("blockers: {name}:5007: expected a line that starts with")
 }
