@@ -18,7 +18,7 @@ spec fn is_recorded(dump: Dump, hop: Hop) -> Bool {
 }
 
 // There's a hop to each holder of the lock, or to unknown if it has none.
-pub spec fn has_hops(dump: Dump, hops: [Hop], lock: Lock) -> Bool {
+spec fn has_hops(dump: Dump, hops: [Hop], lock: Lock) -> Bool {
   (any hop in hops { hop.lock == lock }) and every holder: ThreadId {
     if dump.holds(holder, lock) {
       any hop in hops { hop.lock == lock and hop.holder == holder }
@@ -26,23 +26,27 @@ pub spec fn has_hops(dump: Dump, hops: [Hop], lock: Lock) -> Bool {
   }
 }
 
+// It goes to the end of every chain, however long, and nowhere else.
+pub spec fn Ahead.is_whole(self, dump: Dump, starts: [ThreadId]) -> Bool {
+  (every id: ThreadId { @threads.has(id) == dump.is_ahead(id, starts) })
+    and (every id in starts { @threads.has(id) })
+    and every lock: Lock {
+      @wanted.has(lock) == any id in @threads { dump.wants(id, lock) }
+    }
+}
+
+// No hop is left out. Each leads to a recorded holder, and is unknown only if there's none.
+pub spec fn Ahead.has_right_hops(self, dump: Dump, starts: [ThreadId]) -> Bool {
+  (every lock in @wanted { has_hops(dump, @hops, lock) })
+    and (every id: ThreadId {
+      @threads.has(id) == (starts.has(id) or any hop in @hops { hop.holder == id })
+    })
+    and every hop in @hops { is_recorded(dump, hop) and @threads.has(hop.waiter) }
+}
+
 pub fn follow(locks: Locks, starts: [ThreadId]) -> Ahead {
-  // It goes to the end of every chain, however long, and nowhere else.
-  claim every id: ThreadId { result.threads.has(id) == locks.dump.is_ahead(id, starts) }
-  claim every lock: Lock {
-    result.wanted.has(lock) == any id in result.threads { locks.dump.wants(id, lock) }
-  }
-
-  claim every lock in result.wanted { has_hops(locks.dump, result.hops, lock) }
-
-  claim every id: ThreadId {
-    result.threads.has(id) == (starts.has(id) or any hop in result.hops { hop.holder == id })
-  }
-
-  // A hop leads only to a recorded holder, and is unknown only if there's none.
-  claim every hop in result.hops {
-    is_recorded(locks.dump, hop) and result.threads.has(hop.waiter)
-  }
+  claim result.is_whole(locks.dump, starts)
+  claim result.has_right_hops(locks.dump, starts)
 
   var ahead = Ahead { hops: [], threads: Set.of(starts), wanted: Set() }, done = 0
   prove every id in starts { locks.dump.is_ahead(id, starts) } by {
@@ -74,6 +78,11 @@ pub fn follow(locks: Locks, starts: [ThreadId]) -> Ahead {
     done += 1
   }
 
+  // This step keeps the proof about the hops quick.
+  prove every id in ahead.threads {
+    starts.has(id) or any hop in ahead.hops { hop.holder == id }
+  }
+
   prove is_closed(locks.dump, ahead.threads)
   prove every chain: Chain {
     if locks.dump.is_chain(chain.ids) and starts.has(chain.ids[0]) {
@@ -99,19 +108,18 @@ fn Ahead.add_wait(edit self, locks: Locks, waiter: ThreadId, lock: Lock) {
   @threads.add_all(holders)
 }
 
-// Returns the causes that hold up one of these threads, or are one of them.
-pub fn ends(locks: Locks, findings: [Finding], starts: [ThreadId]) -> List<Finding> {
-  proved require causes.are_right(findings, locks.dump)
+// Returns the causes that hold up one of the starts, or are one of them.
+pub fn Ahead.ends(self, locks: Locks, findings: [Finding], starts: [ThreadId]) -> List<Finding> {
+  proved require @is_whole(locks.dump, starts) and causes.are_right(findings, locks.dump)
   claim result == findings.filter(finding => is_end(locks.dump, finding.cause, starts))
   claim if every id, _ in locks.dump.threads { starts.has(id) } { result == findings }
 
-  ahead = follow(locks, starts)
   prove if every id, _ in locks.dump.threads { starts.has(id) } {
-    every finding in findings { ahead.reaches(finding.cause) }
+    every finding in findings { @reaches(finding.cause) }
   } by {
-    prove every id, _ in locks.dump.threads { ahead.threads.has(id) }
+    prove every id, _ in locks.dump.threads { @threads.has(id) }
     prove every lock: Lock {
-      if locks.dump.is_unknown(lock) { ahead.wanted.has(lock) }
+      if locks.dump.is_unknown(lock) { @wanted.has(lock) }
     }
 
     prove every finding in findings {
@@ -124,12 +132,12 @@ pub fn ends(locks: Locks, findings: [Finding], starts: [ThreadId]) -> List<Findi
   }
 
   prove every finding in findings {
-    ahead.reaches(finding.cause) == is_end(locks.dump, finding.cause, starts)
+    @reaches(finding.cause) == is_end(locks.dump, finding.cause, starts)
   } by {
     if finding.cause is :deadlock(chain) { loop_is_reached_whole(locks.dump, starts, chain) }
   }
 
-  findings.filter(finding => ahead.reaches(finding.cause))
+  findings.filter(finding => @reaches(finding.cause))
 }
 
 pub spec fn is_end(dump: Dump, cause: Cause, starts: [ThreadId]) -> Bool {

@@ -1,5 +1,5 @@
 // The pages about one thread, lock, group or deadlock.
-import ./chains { Hop }
+import ./chains { Ahead, Hop }
 import ./dump { Dump, Lock, Stack, ThreadId }
 import ./freeze { Freeze }
 import ./report { Report }
@@ -81,14 +81,16 @@ fn wait_sections(report: Report, id: ThreadId) -> List<Row> {
     return section("waits for", [Row { subject: "no recorded lock" }])
   }
 
-  hop_sections(report, id) + end_section(report, id)
+  ahead = chains.follow(report.locks, [id])
+  hop_sections(report, id, ahead) + end_section(report, id, ahead)
 }
 
-fn hop_sections(report: Report, id: ThreadId) -> List<Row> {
+fn hop_sections(report: Report, id: ThreadId, ahead: Ahead) -> List<Row> {
+  proved require ahead.is_whole(report.locks.dump, [id]),
+    ahead.has_right_hops(report.locks.dump, [id])
   claim has_whole_chain(result, report.locks.dump, id)
   claim blames_only_ends(result, report, id)
 
-  ahead = chains.follow(report.locks, [id])
   direct = ahead.hops.filter(hop => hop.waiter == id).map(hop => hop_row(report, hop))
   further = ahead.hops.filter(hop => hop.waiter != id).map(hop => further_row(report, hop))
 
@@ -124,14 +126,15 @@ fn hop_sections(report: Report, id: ThreadId) -> List<Row> {
   section("waits for", direct) + section("then for", further)
 }
 
-fn end_section(report: Report, id: ThreadId) -> List<Row> {
+fn end_section(report: Report, id: ThreadId, ahead: Ahead) -> List<Row> {
+  proved require ahead.is_whole(report.locks.dump, [id])
   claim has_every_end(result, report, id)
   claim blames_only_ends(result, report, id)
   claim every other: ThreadId {
     if has_link(result, :thread(other)) { report.locks.dump.is_ahead(other, [id]) }
   }
 
-  ends = chains.ends(report.locks, report.findings, [id])
+  ends = ahead.ends(report.locks, report.findings, [id])
   section("ends at", ends.map(finding => rows.cause_row(report, finding.cause)))
 }
 

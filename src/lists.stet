@@ -55,7 +55,8 @@ pub fn cause_list(report: Report, chosen: Set<ThreadId>) -> List<Row> {
     are_causes(result, report.findings)
   }
 
-  findings = chains.ends(report.locks, report.findings, chosen.keys())
+  starts = chosen.keys()
+  findings = chains.follow(report.locks, starts).ends(report.locks, report.findings, starts)
   findings.map(finding => Row {
     ..rows.cause_row(report, finding.cause),
     label: "{finding.waiting}",
