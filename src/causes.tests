@@ -27,6 +27,10 @@ test "the cause that holds up the most comes first, and a deadlock wins a tie" {
     == [(:unknown("b"), 2), (:deadlock([5]), 1), (:holder(1), 1)]
 }
 
+test "a thread wins a tie with an unknown lock" {
+  expect causes_of(["wants a", "wants b", "holds b"]) == [(:holder(3), 1), (:unknown("a"), 1)]
+}
+
 test "a dump in which nobody waits has no cause" { expect causes_of(["holds a", ""]).is_empty() }
 
 fn expect_counts_of_model(dump: Dump) {

@@ -69,6 +69,11 @@ test "3 shows the groups, the largest first" {
     == ["4 __mutex_lock ← drm_modeset_lock ← drm_ioctl", "3 binder_thread_read ← binder_ioctl"]
 }
 
+test "groups that tie are in the order of the dump" {
+  expect lines_after("3", "thread 3\nat b\nthread 1\nat c\nthread 2\nat a")[3..6]
+    == ["1 b", "1 c", "1 a"]
+}
+
 test "a group is named even if it has no stack, or only the scheduler's" {
   expect lines_after("3", "thread 1\nthread 2\nat __schedule")[3..5]
     == ["1 (no stack recorded)", "1 __schedule"]
@@ -137,6 +142,10 @@ test "the filter keeps the threads with a matching function, as it's typed" {
     "0 288 charger waits for 231 irq/302-touch",
     "",
   ]
+}
+
+test "the filter ignores spaces around it, and the case of a function's name" {
+  expect lines_after("2/ dorun ", "thread 1\nat DoRun\nthread 2\nat f")[3..5] == ["0 1 DoRun", ""]
 }
 
 test "the filter looks at functions, and not at names, locks or offsets" {
