@@ -148,6 +148,11 @@ test "the filter ignores spaces around it, and the case of a function's name" {
   expect lines_after("2/ dorun ", "thread 1\nat DoRun\nthread 2\nat f")[3..5] == ["0 1 DoRun", ""]
 }
 
+test "a name that's pasted with a no-break or a zero-width space still finds its threads" {
+  pasted = each("battery_read\u{a0}", "\u{200b}battery_read")
+  expect lines_after("2/{pasted}")[3..5] == ["0 288 charger waits for 231 irq/302-touch", ""]
+}
+
 test "the filter looks at functions, and not at names, locks or offsets" {
   expect lines_after("2/{each("charger", "mmap_lock", "0x48")}")[3]
     == "Nothing here matches the filter."
