@@ -32,8 +32,8 @@
   moved. A dump that lacks it, or has no stack for it, isn't compared, and unless two others differ
   it's then marked "unclear". A group or a deadlock whose threads have different marks is "mixed".
 - A filter keeps a group if one of its threads matches, and a cause if it is or holds up a thread
-  that matches. Changing the filter goes back to the list. A filter that's only spaces, of any kind,
-  hides nothing.
+  that matches. Changing the filter goes back to the list. Spaces and other unseen characters at
+  either end of a filter are ignored, so one that has nothing else hides nothing.
 - A dump is refused if it has no threads, has one thread number twice, has a carriage return in the
   middle of a line, or has a line that isn't UTF-8, apart from a comment or a thread's name. So is a
   file that's named twice. The exit code is then 1. It's 2 for a wrong command line, and 130 after

@@ -1,18 +1,26 @@
 // Chooses the threads that the lists are about.
+import unicode
 import ./dump { Thread, ThreadId }
 import ./freeze { Freeze }
 import ./motion { Motion }
 import ./report { Report }
 
-// `function` is any part of a function's name, in either case. If it's blank, every stack matches.
+// `function` is any part of a function's name, in either case. If it's empty, every stack matches.
 pub data Filter { function: Text = "", motion: Motion? = none }
 
-pub fn Filter.is_on(self) -> Bool { not @function.is_blank() or @motion is not none }
+// A name that's pasted often comes with characters around it that can't be seen.
+fn Filter.trimmed(self) -> Str {
+  unicode.trim_where(@function, c => c.is_space() or unicode.is_default_ignorable(c))
+}
+
+fn Filter.has_function(self) -> Bool { not @trimmed().is_empty() }
+
+pub fn Filter.is_on(self) -> Bool { @has_function() or @motion is not none }
 
 // Finishes the phrase "only threads".
 pub fn Filter.description(self) -> Text {
   var parts = List<Text>()
-  if not @function.is_blank() { parts.push("in {@function.trim()}") }
+  if @has_function() { parts.push("in {@trimmed()}") }
   if @motion is some(wanted) { parts.push("that {wanted.phrase}") }
   parts.join(" ")
 }
@@ -22,11 +30,11 @@ pub fn Filter.with_next_motion(self) -> Filter {
   Filter { ..self, motion: Motion.all.get(next) }
 }
 
-fn Filter.part(self) -> Text { @function.trim().lower_ascii() }
+fn Filter.part(self) -> Text { @trimmed().lower_ascii() }
 
 pub spec fn Filter.keeps(self, freeze: Freeze, report: Report, id: ThreadId) -> Bool {
   report.locks.dump.threads.get(id) is some(thread)
-    and (@function.is_blank() or has_call(thread, @part()))
+    and (not @has_function() or has_call(thread, @part()))
     and (if @motion is some(wanted) { motion.is_right(wanted, freeze.reports, id) })
 }
 
@@ -44,11 +52,11 @@ pub fn Filter.select(self, freeze: Freeze, report: Report) -> Set<ThreadId> {
 
   part = @part()
   var chosen = Set.of(report.locks.dump.threads.keys())
-  if not @function.is_blank() { chosen.retain(id => calls(report.thread(id), part)) }
+  if @has_function() { chosen.retain(id => calls(report.thread(id), part)) }
   prove every id: ThreadId {
     chosen.has(id)
       == (report.locks.dump.threads.get(id) is some(thread)
-        and (@function.is_blank() or has_call(thread, part)))
+        and (not @has_function() or has_call(thread, part)))
   }
 
   if @motion is some(wanted) { chosen.retain(id => freeze.motion(id) == wanted) }
