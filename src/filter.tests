@@ -19,3 +19,8 @@ test "no character that can't be seen changes a filter, at either end or by itse
     expect threads_kept("{c}", dump) == [1, 2, 3] and not Filter { function: "{c}" }.is_on()
   }
 }
+
+test "a letter matches in either case, in any script" {
+  dump = "thread 1\nat Écran_ΟΔΟΣ_ждать\nthread 2\nat ecran"
+  expect threads_kept(each("écran", "ÉCRAN", "οδος", "ЖДАТЬ"), dump) == [1]
+}
