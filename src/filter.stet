@@ -30,7 +30,7 @@ pub fn Filter.with_next_motion(self) -> Filter {
   Filter { ..self, motion: Motion.all.get(next) }
 }
 
-fn Filter.part(self) -> Text { @trimmed().lower_ascii() }
+fn Filter.part(self) -> Text { unicode.fold_simple(@trimmed()) }
 
 pub spec fn Filter.keeps(self, freeze: Freeze, report: Report, id: ThreadId) -> Bool {
   report.locks.dump.threads.get(id) is some(thread)
@@ -39,7 +39,7 @@ pub spec fn Filter.keeps(self, freeze: Freeze, report: Report, id: ThreadId) -> 
 }
 
 spec fn has_call(thread: Thread, part: [u8]) -> Bool {
-  any call in thread.calls { call.function.bytes.lower_ascii().contains(part) }
+  any call in thread.calls { unicode.fold_simple(call.function).bytes.contains(part) }
 }
 
 pub fn Filter.select(self, freeze: Freeze, report: Report) -> Set<ThreadId> {
@@ -70,5 +70,5 @@ pub fn Filter.select(self, freeze: Freeze, report: Report) -> Set<ThreadId> {
 fn calls(thread: Thread, part: Str) -> Bool {
   claim result == has_call(thread, part)
 
-  thread.calls.any(call => call.function.lower_ascii().contains(part))
+  thread.calls.any(call => unicode.fold_simple(call.function).contains(part))
 }
