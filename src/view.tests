@@ -25,8 +25,8 @@ fn render(edit session: ui.Session, edit app: App) -> tui.Frame {
   session.render((edit provider) => with ui.View = edit provider { show(edit app) })
 }
 
-fn frame_after(keys: Str, dumps: [u8] = first_sample) -> tui.Frame {
-  var app = app_for(dumps), session = ui.Session.new((100, 60))
+fn frame_after(keys: Str, dumps: [u8] = first_sample, columns: Size = 100) -> tui.Frame {
+  var app = app_for(dumps), session = ui.Session.new((columns, 60))
   session.send_keys(keys, uses_alt: false)
   render(edit session, edit app)
 }
@@ -238,6 +238,11 @@ test "both filters apply at once, and a group keeps its whole size" {
   expect lines[1].ends_with("only threads in epoll that stayed put")
   expect lines[3..5] == ["2 do_epoll_wait mixed", ""]
   expect lines_after("2/epoll\rm", both_samples())[3..5] == ["0 1 init do_epoll_wait stayed", ""]
+}
+
+test "a long function's name doesn't push what m chose off an 80-column screen" {
+  frame = frame_after("/rwsem_down_write_slowpath\rm", both_samples(), columns: 80)
+  expect frame.text().lines()[1].ends_with(" that stayed put")
 }
 
 test "a deadlock is marked by how its own threads moved" {
