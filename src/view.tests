@@ -245,6 +245,21 @@ test "a long function's name doesn't push what m chose off an 80-column screen" 
   expect frame.text().lines()[1].ends_with(" that stayed put")
 }
 
+type Columns = Int where 80 <= it <= 200
+
+test "the heading names each filter that's on, however long the function's name" (
+  length: u8,
+  columns: Columns,
+) {
+  letter = each("f", "日")
+  (presses, phrase) = each(("m", "stayed put"), ("mm", "moved"), ("mmm", "can't be compared"))
+  keys = "/{letter.repeat(Int(length))}\r{presses}"
+  heading = frame_after(keys, "thread 1\x0cthread 1", columns).text().lines()[1]
+  expect heading.starts_with("[1 Causes]  2 Threads   3 Groups ")
+  expect heading.contains(if length > 0 { "only threads in {letter}" } else { "only threads that" })
+  expect heading.ends_with(" that {phrase}")
+}
+
 test "a deadlock is marked by how its own threads moved" {
   expect lines_after("", both_samples())[4].ends_with("→ 901 stayed")
 }
