@@ -9,21 +9,13 @@ import ./report { Report }
 pub data Filter { function: Text = "", motion: Motion? = none }
 
 // A name that's pasted often comes with characters around it that can't be seen.
-fn Filter.trimmed(self) -> Str {
+pub fn Filter.trimmed(self) -> Str {
   unicode.trim_where(@function, c => c.is_space() or unicode.is_default_ignorable(c))
 }
 
-fn Filter.has_function(self) -> Bool { not @trimmed().is_empty() }
+pub fn Filter.has_function(self) -> Bool { not @trimmed().is_empty() }
 
 pub fn Filter.is_on(self) -> Bool { @has_function() or @motion is not none }
-
-// Finishes the phrase "only threads".
-pub fn Filter.description(self) -> Text {
-  var parts = List<Text>()
-  if @has_function() { parts.push("in {@trimmed()}") }
-  if @motion is some(wanted) { parts.push("that {wanted.phrase}") }
-  parts.join(" ")
-}
 
 pub fn Filter.with_next_motion(self) -> Filter {
   next = if @motion is some(current) { Int(current) + 1 } else { 0 }

@@ -62,15 +62,21 @@ fn tabs(edit app: App) {
       if ui.is_pressed(:char(tab.key)) { app.show_list(tab.page) }
     }
 
-    if app.filter.is_on() {
-      ui.label(
-        "only threads {app.filter.description()}",
-        style: Style { color: :cyan },
-        align: :right,
-        width: :fill,
-      )
-    }
+    if app.filter.is_on() { filter_summary(app.filter) }
   })
+}
+
+// If there's no room for it all, the function's name is what's cut short.
+fn filter_summary(filter: Filter) {
+  style = Style { color: :cyan }
+  threads = if filter.has_function() {
+    "only threads in {filter.trimmed()}"
+  } else {
+    "only threads"
+  }
+
+  ui.label(threads, style: style, align: :right, width: :fill)
+  if filter.motion is some(wanted) { ui.label("that {wanted.phrase}", style: style) }
 }
 
 fn navigation_keys(edit app: App) {
