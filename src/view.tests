@@ -1,4 +1,5 @@
 // A Session runs the view with no terminal.
+import unicode
 import ./freeze { Freeze }
 import ./parse
 import ./report { Report }
@@ -286,6 +287,12 @@ test "a short screen leaves the preview out" {
 test "a screen of any size can be drawn" (columns: u8, rows: u8) {
   var app = app_for(first_sample), session = ui.Session.new((Int(columns), Int(rows)))
   _ = render(edit session, edit app)
+}
+
+test "a name's wide letters and accents don't move the column after it" {
+  name = each("camera", "相机服务", "e\u{301}cran")
+  line = frame_after("2", "thread 1 {name}\nat poll").text().lines()[3]
+  expect unicode.display_width(line.cut_text("poll").0) == 35
 }
 
 test "control characters in a dump don't reach the terminal" {
