@@ -57,7 +57,9 @@ pub fn App.select(edit self, row: Size) {
 
 pub fn App.open_selected(edit self) {
   // No filter keeps a row from being opened.
-  claim if (old self).link() is some(link) { @page == link and @dump_at == old @dump_at }
+  claim if (old self).sheet.rows.get(old @selected) is some(row) and row.link is some(link) {
+    @page == link and @dump_at == old @dump_at
+  }
 
   page = @link() else return
   @trail.push(@visit())

@@ -21,9 +21,11 @@ pub spec fn are_ranks(shown: [Row], ranks: [Rank]) -> Bool {
   }
 }
 
-// There's a row for just the groups that have a chosen thread, each with all of its threads.
+// There's a row for just the groups that have a chosen thread, each with all of its threads. The
+// largest comes first.
 pub spec fn are_groups(shown: [Row], groups: Groups, chosen: Set<ThreadId>) -> Bool {
   shown.size == groups.keys().count(stack => has_chosen(groups, stack, chosen))
+    and (every i in 1..shown.size { shown[i - 1].threads.size >= shown[i].threads.size })
     and (every row in shown {
       row.link is some(:group(stack))
         and groups.has(stack)
@@ -70,10 +72,8 @@ pub fn thread_list(report: Report, chosen: Set<ThreadId>) -> List<Row> {
   ranks.map(rank => Row { ..rows.thread_row(report, rank.id), label: "{rank.waiting}" })
 }
 
-// The largest group comes first.
 pub fn group_list(report: Report, chosen: Set<ThreadId>) -> List<Row> {
   claim are_groups(result, report.groups, chosen)
-  claim every i in 1..result.size { result[i - 1].threads.size >= result[i].threads.size }
 
   stacks = report.groups.keys().filter(stack => report.groups[stack].any(id => chosen.has(id)))
   ordered = stacks.sorted_by(stack => -report.groups[stack].size)
