@@ -39,6 +39,12 @@ pub fn Freeze.mark(self, ids: [ThreadId]) -> Str {
     (result == "moved") == every id in ids { motion.has_moved(@reports, id) }
   }
 
+  claim if result != "" {
+    (result == "unclear") == every id in ids { motion.is_right(:unclear, @reports, id) }
+  }
+
+  claim result is "" | "stayed" | "moved" | "unclear" | "mixed"
+
   // The harm: she passes over a group as stuck, though some dump has one of its threads elsewhere.
   claim if result == "stayed" {
     every id in ids {
