@@ -1,5 +1,5 @@
 // Finds where the chains of waits end. These are the only things that the program blames.
-import ./dump { Dump, Lock, ThreadId }
+import ./dump { Chain, Dump, Lock, ThreadId }
 import ./locks { Locks }
 import ./waits
 
@@ -50,11 +50,29 @@ spec fn has_cause(findings: [Finding], cause: Cause) -> Bool {
   any finding in findings { finding.cause == cause }
 }
 
+// A chain of recorded waits leads from the thread to the cause.
+spec fn holds_up(dump: Dump, cause: Cause, id: ThreadId) -> Bool {
+  match cause {
+    :deadlock(chain) => any member in chain { is_behind_thread(dump, id, member) }
+    :holder(holder) => is_behind_thread(dump, id, holder)
+    :unknown(lock) => dump.is_behind(id, Set.of([lock]))
+  }
+}
+
+spec fn is_behind_thread(dump: Dump, id: ThreadId, holder: ThreadId) -> Bool {
+  dump.threads.get(holder) is some(thread) and dump.is_behind(id, thread.holds)
+}
+
+pub spec fn have_right_counts(findings: [Finding], locks: Locks) -> Bool {
+  every finding in findings { finding.waiting == held_up(locks, finding.cause).size }
+}
+
 pub fn rank_causes(locks: Locks) -> List<Finding> {
   claim are_right(result, locks.dump)
+  claim have_right_counts(result, locks)
 
   var findings =
-    find_causes(locks).map(cause => Finding { cause, waiting: count_held_up(locks, cause) })
+    find_causes(locks).map(cause => Finding { cause, waiting: held_up(locks, cause).size })
   findings.sort_by(finding => -finding.waiting)
   findings
 }
@@ -84,7 +102,11 @@ fn find_causes(locks: Locks) -> List<Cause> {
   loops + holders + unknown
 }
 
-fn count_held_up(locks: Locks, cause: Cause) -> Size {
+fn held_up(locks: Locks, cause: Cause) -> waits.Behind {
+  claim if is_recorded(locks.dump, cause) {
+    every id: ThreadId { result.has(id) == holds_up(locks.dump, cause, id) }
+  }
+
   blocking = match cause {
     // Whoever is behind one thread of a loop is behind all of them.
     :deadlock(chain) => locks.dump.threads[chain[0]].holds
@@ -92,7 +114,15 @@ fn count_held_up(locks: Locks, cause: Cause) -> Size {
     :unknown(lock) => Set.of([lock])
   }
 
-  waits.behind(locks, blocking).size
+  prove every id: ThreadId {
+    if is_recorded(locks.dump, cause) {
+      locks.dump.is_behind(id, blocking) == holds_up(locks.dump, cause, id)
+    }
+  } by {
+    if cause is :deadlock(chain) { behind_whole_loop(locks.dump, id, chain) }
+  }
+
+  waits.behind(locks, blocking)
 }
 
 // Loops that share threads can be very many, so this returns just enough of them to show every
@@ -147,4 +177,45 @@ fn ends_chain(locks: Locks, id: ThreadId) -> Bool {
 proof fn loops_have_only_recorded_threads(dump: Dump, id: ThreadId) {
   require dump.is_on_closed_loop(id)
   claim dump.threads.has(id)
+}
+
+proof fn behind_whole_loop(dump: Dump, id: ThreadId, chain: [ThreadId]) {
+  require dump.is_closed_loop(chain)
+  claim is_behind_thread(dump, id, chain[0])
+    == any member in chain { is_behind_thread(dump, id, member) }
+
+  if chain.find_where(member => is_behind_thread(dump, id, member)) is some(at) {
+    behind_start_of_loop(dump, id, chain, at)
+  }
+}
+
+proof fn behind_start_of_loop(dump: Dump, id: ThreadId, chain: [ThreadId], at: Int) {
+  require dump.is_closed_loop(chain), 0 <= at < chain.size, is_behind_thread(dump, id, chain[at])
+  claim is_behind_thread(dump, id, chain[0])
+  decreases chain.size - at
+
+  if at + 1 < chain.size {
+    behind_next(dump, id, chain[at], chain[at + 1])
+    behind_start_of_loop(dump, id, chain, at + 1)
+  } else {
+    behind_next(dump, id, chain[at], chain[0])
+  }
+}
+
+proof fn behind_next(dump: Dump, id: ThreadId, waiter: ThreadId, holder: ThreadId) {
+  require is_behind_thread(dump, id, waiter), dump.waits_for(waiter, holder)
+  claim is_behind_thread(dump, id, holder)
+
+  prove every chain: Chain {
+    if dump.leads_to(chain.ids, id, dump.threads[waiter].holds) {
+      dump.is_behind(id, dump.threads[holder].holds)
+    }
+  } by {
+    chain_leads_behind(dump, id, dump.threads[holder].holds, Chain { ids: chain.ids + [waiter] })
+  }
+}
+
+proof fn chain_leads_behind(dump: Dump, id: ThreadId, blocking: Set<Lock>, chain: Chain) {
+  require dump.leads_to(chain.ids, id, blocking)
+  claim dump.is_behind(id, blocking)
 }

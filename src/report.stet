@@ -16,6 +16,7 @@ pub type Report {
   claim groups.are_right(@groups, @locks.dump)
   claim @ranks == ranking.rank_threads(@locks)
   claim causes.are_right(@findings, @locks.dump)
+  claim causes.have_right_counts(@findings, @locks)
 
 pub fn Report.new(name: Str, take dump: Dump) -> Report {
   claim identical(result.locks.dump, dump) and result.name == name
