@@ -198,6 +198,7 @@ proof fn behind_start_of_loop(dump: Dump, id: ThreadId, chain: [ThreadId], at: I
     behind_next(dump, id, chain[at], chain[at + 1])
     behind_start_of_loop(dump, id, chain, at + 1)
   } else {
+    // The last thread waits for the first.
     behind_next(dump, id, chain[at], chain[0])
   }
 }
