@@ -289,8 +289,8 @@ test "a screen of any size can be drawn" (columns: u8, rows: u8) {
   _ = render(edit session, edit app)
 }
 
-test "a name's wide letters and accents don't move the column after it" {
-  name = each("camera", "相机服务", "e\u{301}cran")
+test "a name's wide letters, accents and control characters don't move the column after it" {
+  name = each("camera", "相机服务", "e\u{301}cran", "a\x1bb", "a\tb", "\u{202e}a")
   line = frame_after("2", "thread 1 {name}\nat poll").text().lines()[3]
   expect unicode.display_width(line.cut_text("poll").0) == 35
 }
