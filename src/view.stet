@@ -1,5 +1,4 @@
 // What the screen shows, and what each key does.
-import unicode
 import extra/term_ui as ui
 import extra/tui { Run, Style }
 import ./app { App }
@@ -161,7 +160,8 @@ fn current_page(edit app: App) {
 fn draw_row(freeze: Freeze, row: Row, wraps: Bool) {
   ui.row(gap: 2, () => {
     ui.label(row.label, align: :right, width: :fixed(label_width))
-    subject = Run { text: unicode.pad_end(row.subject, subject_width), style: style_of(row.tone) }
+    padding = " ".repeat(max(subject_width - tui.display_width(row.subject), 0))
+    subject = Run { text: row.subject + padding, style: style_of(row.tone) }
     ui.styled_text([subject, Run { text: " {row.detail}" }], wraps: wraps, width: :fill)
     if freeze.has_several_dumps() {
       ui.label(freeze.mark(row.threads), width: :fixed(mark_width))
