@@ -4,9 +4,15 @@
 - **Which format do the dumps come in?** The spec names none, and there was no real dump to go by.
   The program reads a small text format of its own, so a phone's output has to be converted. A
   converter has to take care with lockdep, which lists a lock that a thread is still waiting for
-  among those that it holds. Copied as it stands, that records a false holder.
+  among those that it holds. Copied as it stands, that records a false holder, and so a
+  deadlock of one.
+- **Can a dump be cut short?** It's taken to be whole, since the format has nothing to mark its end.
+  If a capture stops just before a thread's `wants` line, that thread is shown as the cause. A
+  closing `end` line would catch that, but every dump would then need one.
 - **What is "the same stack"?** For groups, it's taken to be the same functions in the same order,
   whatever the offsets. To have stayed put, a thread has to have the same offsets too.
+- **Has a thread moved if only its name changed?** It's taken that it has, since the number may have
+  been reused. So a kworker whose name shows its latest job is "moved" even with the same stack.
 - **Can a lock have several holders?** It's taken that it can, as a read lock does, and that a
   waiter waits for all of them. A thread that wants several locks waits for all of those too.
 
@@ -22,7 +28,8 @@
 
 ## Other rules
 - A thread that wants a lock that it holds is a deadlock of one. It isn't counted as behind itself.
-- Where loops share threads, just enough of them are listed to show each thread that's on one.
+- Where loops share threads, not all are listed. Each thread that's on one, in the order of their
+  numbers, adds its shortest loop unless an earlier loop has shown it.
 - A deadlock's count includes its own threads. A thread that several causes hold up counts for each.
 - Threads that tie are in the order of their numbers, and groups in the order of the dump. Causes
   that tie have deadlocks first, then threads, then unknown locks.

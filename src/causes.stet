@@ -125,8 +125,8 @@ fn held_up(locks: Locks, cause: Cause) -> waits.Behind {
   waits.behind(locks, blocking)
 }
 
-// Loops that share threads can be very many, so this returns just enough of them to show every
-// thread that's on one.
+// Loops that share threads can be very many, so this returns one only for a thread that's in
+// none of those before it.
 fn deadlocks(locks: Locks) -> List<List<ThreadId>> {
   claim every chain in result { locks.dump.is_closed_loop(chain) }
   claim every id: ThreadId {
