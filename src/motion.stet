@@ -19,10 +19,14 @@ spec fn shows(report: Report, id: ThreadId) -> Bool {
 }
 
 spec fn disagree(a: Report, b: Report, id: ThreadId) -> Bool {
-  shows(a, id) and shows(b, id) and a.locks.dump.threads[id] != b.locks.dump.threads[id]
+  shows(a, id) and shows(b, id) and differ(a.locks.dump.threads[id], b.locks.dump.threads[id])
 }
 
-// It moved if two dumps record it differently.
+spec fn differ(a: Thread, b: Thread) -> Bool {
+  a.calls != b.calls or a.holds != b.holds or a.wants != b.wants
+}
+
+// It moved if two dumps give it different calls, offsets or locks.
 pub spec fn has_moved(reports: [Report], id: ThreadId) -> Bool {
   any a in reports {
     any b in reports { disagree(a, b, id) }
@@ -42,6 +46,11 @@ pub fn motion_of(reports: [Report], id: ThreadId) -> Motion {
   claim is_right(result, reports, id)
 
   seen = reports.filter_map(report => sighting(report, id))
-  if seen.any(thread => thread != seen[0]) { return :moved }
+  if seen.any(thread => not is_in_same_place(thread, seen[0])) { return :moved }
   if seen.size >= 2 and seen.size == reports.size { :stayed } else { :unclear }
+}
+
+// Names aren't compared, since a kworker's shows its latest job.
+fn is_in_same_place(a: Thread, b: Thread) -> Bool {
+  a.calls == b.calls and a.holds == b.holds and a.wants == b.wants
 }

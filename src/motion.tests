@@ -14,15 +14,14 @@ test "a thread that's the same in every dump stayed put, in whatever order its l
   ]) == :stayed
 }
 
-test "another function, offset, lock or name means that it moved" {
-  (before, after) = each(
-    ("at g", "at h"),
-    ("0x10", "0x14"),
-    ("holds x", ""),
-    ("wants z", "wants w"),
-    ("1 a", "1 b"),
-  )
+test "another function, offset or lock means that it moved" {
+  (before, after) =
+    each(("at g", "at h"), ("0x10", "0x14"), ("holds x", ""), ("wants z", "wants w"))
   expect motion_in([waiting, waiting.replace(before, after)]) == :moved
+}
+
+test "another name, or none, doesn't" {
+  expect motion_in([waiting, waiting.replace("1 a", each("1 b", "1"))]) == :stayed
 }
 
 test "a thread that left and came back moved" {

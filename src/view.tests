@@ -33,8 +33,8 @@ fn frame_after(keys: Str, dumps: [u8] = first_sample, columns: Size = 100) -> tu
 }
 
 // Returns the lines of the screen, without their borders and with single spaces between words.
-fn lines_after(keys: Str, dumps: [u8] = first_sample) -> List<Text> {
-  frame_after(keys, dumps).text().lines().map(line => squeeze(line.replace("│", "")))
+fn lines_after(keys: Str, dumps: [u8] = first_sample, columns: Size = 100) -> List<Text> {
+  frame_after(keys, dumps, columns).text().lines().map(line => squeeze(line.replace("│", "")))
 }
 
 fn squeeze(line: Str) -> Text { line.words().list().join(" ") }
@@ -270,6 +270,34 @@ test "a thread's page says where it was in each dump" {
     == ["dumps moved", "in dump 1 do_epoll_wait", "in dump 2 unix_dgram_recvmsg"]
   expect lines_after("2mmm\r", both_samples())[7..10]
     == ["dumps can't be compared", "in dump 1 pipe_read", "in dump 2 (not there)"]
+}
+
+// A semicolon ends each line.
+fn dumps_of(dumps: [Str]) -> Text { dumps.join("\x0c").replace(";", "\n") }
+
+// Returns the last section of a thread's page, as it's drawn on 80 columns.
+fn history_after(keys: Str, dumps: [u8]) -> List<Text> {
+  lines = lines_after(keys, dumps, columns: 80)
+  start = lines.find_where(line => line.starts_with("dumps ")) else panic("there's no history")
+  size = lines[start..].find("") else panic("the history fills the screen")
+  lines[start..start + size]
+}
+
+test "a kworker whose name alone changed stayed put, and each dump shows its own name for it" {
+  first = "thread 7 kworker/u16:3-events; at i2c_xfer+0x10/0x40; holds L;"
+    + "thread 9 app; at mutex_lock; wants L"
+  dumps = dumps_of([first, first.replace("events", "writeback")])
+  expect lines_after("", dumps, columns: 80)[3..5]
+    == ["1 7 kworker/u16:3-events i2c_xfer stayed", ""]
+  expect lines_after("3", dumps, columns: 80)[3] == "1 i2c_xfer stayed"
+  expect lines_after("2m", dumps, columns: 80)[3..6] == [
+    "1 7 kworker/u16:3-events i2c_xfer stayed",
+    "0 9 app waits for 7 kworker/u16:3-events stayed",
+    "",
+  ]
+  expect history_after("2m\r", dumps)
+    == ["dumps stayed put", "in dump 1 i2c_xfer", "in dump 2 i2c_xfer"]
+  expect lines_after("2m]", dumps, columns: 80)[3] == "1 7 kworker/u16:3-writeback i2c_xfer stayed"
 }
 
 test "with one dump there's nothing to compare" { expect lines_after("2m]") == lines_after("2") }
