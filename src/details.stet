@@ -1,5 +1,6 @@
 // The pages about one thread, lock, group or deadlock.
 import ./chains { Ahead, Hop }
+import ./changes
 import ./dump { Dump, Lock, Stack, ThreadId }
 import ./freeze { Freeze }
 import ./report { Report }
@@ -65,7 +66,7 @@ fn own_sections(freeze: Freeze, report: Report, id: ThreadId) -> List<Row> {
     link: :group(stack),
   }
 
-  calls = thread.calls.map(call => Row { subject: call.function + call.offset })
+  calls = thread.calls.map(call => Row { subject: call.as_written() })
   section("holds", thread.holds.map(lock => held_lock_row(report, lock)))
     + section("group", [group])
     + section("stack", calls)
@@ -168,7 +169,7 @@ fn held_lock_row(report: Report, lock: Lock) -> Row {
   }
 }
 
-// Returns how the thread moved, and then what it was doing in each dump.
+// Returns how the thread moved, and then what it was doing in each dump and what had changed.
 fn history(freeze: Freeze, id: ThreadId) -> List<Row> {
   claim says_nothing_of_waits(result)
 
@@ -178,6 +179,9 @@ fn history(freeze: Freeze, id: ThreadId) -> List<Row> {
   for at, report in freeze.reports {
     detail = if report.has_thread(id) { rows.activity(report, id) } else { "(not there)" }
     lines.push(Row { subject: "in dump {at + 1}", detail })
+    for change in changes.in_dump(freeze.reports, at, id) {
+      lines.push(Row { subject: "  {rows.describe_change(change)}" })
+    }
   }
 
   lines

@@ -9,6 +9,8 @@ pub type Lock = Text
 // empty.
 pub data Call { function: Text, offset: Text = "" }
 
+pub fn Call.as_written(self) -> Text { @function + @offset }
+
 pub data Thread {
   name: Text,
   calls: List<Call> = [],  // The innermost call comes first.

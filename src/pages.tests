@@ -51,7 +51,16 @@ test "a waiter's row names a holder only if it's the one that's recorded" (world
 test "a thread's page says where it was in each of four dumps" {
   dumps = ["f", "f", "g", "f"].map(function => parse.read_dump("thread 1\nat {function}"))
   freeze = Freeze(dumps.map(dump => Report("dump", dump)))
-  history = sheet_for(freeze, each(0, 1, 2, 3), :thread(1), Filter {}).rows.last_items(5)
-  expect history.map(row => "{row.subject} {row.detail}")
-    == ["moved ", "in dump 1 f", "in dump 2 f", "in dump 3 g", "in dump 4 f"]
+  history = sheet_for(freeze, each(0, 1, 2, 3), :thread(1), Filter {}).rows.last_items(9)
+  expect history.map(row => "{row.subject} {row.detail}") == [
+    "moved ",
+    "in dump 1 f",
+    "in dump 2 f",
+    "in dump 3 g",
+    "  call 1 was f ",
+    "  call 1 is now g ",
+    "in dump 4 f",
+    "  call 1 was g ",
+    "  call 1 is now f ",
+  ]
 }

@@ -1,6 +1,7 @@
 // The rows that pages are made of, and the words in them.
 import ./causes { Cause }
-import ./dump { Lock, Stack, ThreadId }
+import ./changes { Change }
+import ./dump { Call, Lock, Stack, ThreadId }
 import ./report { Report }
 
 pub type Page =
@@ -104,3 +105,16 @@ pub fn cause_row(report: Report, cause: Cause) -> Row {
     }
   }
 }
+
+pub fn describe_change(change: Change) -> Text {
+  match change {
+    :call_was(number, call) => "call {number} was {describe_call(call)}"
+    :call_is_now(number, call) => "call {number} is now {describe_call(call)}"
+    :no_longer_holds(lock) => "no longer holds {lock}"
+    :now_holds(lock) => "now holds {lock}"
+    :no_longer_wants(lock) => "no longer wants {lock}"
+    :now_wants(lock) => "now wants {lock}"
+  }
+}
+
+fn describe_call(call: Call?) -> Text { call?.as_written() else "(no call)" }

@@ -8,6 +8,7 @@ import ./worlds { World }
 const first_sample: [u8] = embed "../samples/freeze-1.txt"
 const second_sample: [u8] = embed "../samples/freeze-2.txt"
 
+const up = "\x1b[A"
 const down = "\x1b[B"
 const right = "\x1b[C"
 const left = "\x1b[D"
@@ -298,6 +299,86 @@ test "a kworker whose name alone changed stayed put, and each dump shows its own
   expect history_after("2m\r", dumps)
     == ["dumps stayed put", "in dump 1 i2c_xfer", "in dump 2 i2c_xfer"]
   expect lines_after("2m]", dumps, columns: 80)[3] == "1 7 kworker/u16:3-writeback i2c_xfer stayed"
+}
+
+fn moved_in_two_calls() -> Text {
+  first = "thread 7 kw; at __schedule+0x48/0x394; at i2c_xfer+0x10/0x40; at a"
+  dumps_of([first, first.replace("+0x10", "+0x14").replace("at a", "at b")])
+}
+
+test "a history has the first call that differs, with its offset, and counts the scheduler's" {
+  expect history_after("2\r", moved_in_two_calls()) == [
+    "dumps moved",
+    "in dump 1 i2c_xfer ← a",
+    "in dump 2 i2c_xfer ← b",
+    "call 2 was i2c_xfer+0x10/0x40",
+    "call 2 is now i2c_xfer+0x14/0x40",
+  ]
+}
+
+test "Enter on a change does nothing" {
+  (keys, change) = each(("2\r{end}{up}", "call 2 was"), ("2\r{end}", "call 2 is now"))
+  frame = frame_after(keys + each("\r", right), moved_in_two_calls())
+  expect ui.highlighted_text(frame).contains(change)
+  expect frame.text() == frame_after(keys, moved_in_two_calls()).text()
+}
+
+test "a history has each lock that differs, by kind and then in byte order" {
+  dumps = dumps_of([
+    "thread 7; at f; holds A; holds K; wants M",
+    "thread 7; at f; wants N; holds b; holds M; holds K",
+  ])
+  expect history_after("2\r", dumps) == [
+    "dumps moved",
+    "in dump 1 waits for an unknown holder of M",
+    "in dump 2 waits for an unknown holder of N",
+    "no longer holds A",
+    "now holds M",
+    "now holds b",
+    "no longer wants M",
+    "now wants N",
+  ]
+}
+
+test "a history's changes skip the dumps that have no stack for the thread" {
+  dumps = dumps_of([
+    "thread 7; at f; wants L",
+    "thread 8; at f",
+    "thread 7; holds X",
+    "thread 7; at f; at g; wants L",
+  ])
+  expect history_after(each("2\r", "2\r]]", "2\r["), dumps) == [
+    "dumps moved",
+    "in dump 1 waits for an unknown holder of L",
+    "in dump 2 (not there)",
+    "in dump 3 (no stack recorded)",
+    "in dump 4 waits for an unknown holder of L",
+    "call 2 was (no call)",
+    "call 2 is now g",
+  ]
+}
+
+test "a history shows a thread leaving and coming back, from any dump and under any filter" {
+  dumps = dumps_of(["thread 7; at f", "thread 7; at g", "thread 7; at f"])
+  expect history_after("2{each("", "mm", "/f\r")}\r{each("", "]", "]]")}", dumps) == [
+    "dumps moved",
+    "in dump 1 f",
+    "in dump 2 g",
+    "call 1 was f",
+    "call 1 is now g",
+    "in dump 3 f",
+    "call 1 was g",
+    "call 1 is now f",
+  ]
+}
+
+test "a call that's too long for one line keeps the offset that changed" {
+  function = "_ZN7android14IPCThreadState".repeat(4)
+  dumps = dumps_of(["thread 7; at f; at {function}+0x10", "thread 7; at f; at {function}+0x14"])
+  expect history_after("2\r", dumps)
+    .join("")
+    .replace(" ", "")
+    .ends_with("call2was{function}+0x10call2isnow{function}+0x14")
 }
 
 test "with one dump there's nothing to compare" { expect lines_after("2m]") == lines_after("2") }
