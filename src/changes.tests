@@ -1,0 +1,94 @@
+// Compares a thread's history, from a dump's text to the words of its rows, with a slow model.
+import random
+import ./filter { Filter }
+import ./freeze { Freeze }
+import ./pages
+import ./parse
+
+// These are in byte order, which isn't that of a dictionary or of their numbers.
+const lock_names = ["L10", "L9", "Z", "a", "a b", "é"]
+const frames = ["__schedule", "f", "f+0x1", "f+0x1/0x8 [touch]", "g+0x1"]
+
+// The lines that one dump has below `thread 7`, as a keyword and the rest.
+type Lines = List<(Text, Text)>
+
+fn calls_in(lines: Lines) -> List<Text> { lines.filter(line => line.0 == "at").map(line => line.1) }
+
+fn model_changes(before: Lines, after: Lines) -> List<Text> {
+  var found = List<Text>()
+  for at in 0..before.size + after.size {
+    was = calls_in(before).get(at) else "(no call)"
+    now = calls_in(after).get(at) else "(no call)"
+    if was != now and found.is_empty() {
+      found = ["call {at + 1} was {was}", "call {at + 1} is now {now}"]
+    }
+  }
+
+  for keyword in ["holds", "wants"] {
+    for (words, having, lacking) in [("no longer", before, after), ("now", after, before)] {
+      for lock in lock_names {
+        line: (Text, Text) = (keyword, lock)
+        if having.has(line) and not lacking.has(line) { found.push("{words} {keyword} {lock}") }
+      }
+    }
+  }
+
+  found
+}
+
+fn model_history(dumps: [Lines]) -> List<Text> {
+  var history = List<Text>(), with_stacks = List<Lines>()
+  for at, lines in dumps {
+    history.push("in dump {at + 1}")
+    if calls_in(lines).is_empty() { continue }
+    if with_stacks.last() is some(before) { history += model_changes(before, lines) }
+    with_stacks.push(lines)
+  }
+
+  unmoved = if with_stacks.size == dumps.size { "stayed put" } else { "can't be compared" }
+  history.insert(0, if history.size > dumps.size { "moved" } else { unmoved })
+  history
+}
+
+fn random_line(edit rng: random.Rng) -> (Text, Text) {
+  keyword = ["at", "holds", "wants"][rng.below(3)]
+  if keyword == "at" { return (keyword, frames[rng.below(frames.size)]) }
+  (keyword, lock_names[rng.below(lock_names.size)])
+}
+
+// Most are small edits, since unrelated dumps would nearly always differ in their first call.
+type Edit = keep | add_line | drop_line | reorder_locks | drop_stack | drop_thread | start_over
+
+fn edited(take lines: Lines, how: Edit, edit rng: random.Rng) -> Lines {
+  match how {
+    :keep => {}
+    :add_line => lines.insert(rng.below(lines.size + 1), random_line(edit rng))
+    :drop_line => if not lines.is_empty() { _ = lines.remove(rng.below(lines.size)) }
+    :reorder_locks => lines.sort_by(line => if line.0 == "at" { "" } else { line.1 })
+    :drop_stack => lines.retain(line => line.0 != "at")
+    :drop_thread => lines.clear()
+    :start_over => lines = List.filled_by(rng.below(20), _ => random_line(edit rng))
+  }
+
+  lines
+}
+
+test "a history is the model's, whatever the thread is called" (seed: u64, edits: List<Edit>) {
+  var rng = random.new(seed)
+  usual = edited([], :start_over, edit rng)
+  var dumps = edits.map(how => edited(usual, how, edit rng))
+  while dumps.size < 2 { dumps.push(usual) }
+
+  freeze = Freeze(dumps.map(lines => {
+    heading = if lines.is_empty() { "thread 8" } else { "thread 7 job{rng.below(3)}" }
+    Report("dump", parse.read_dump(heading + lines.map(line => "\n{line.0} {line.1}").join("")))
+  }))
+
+  for at, lines in dumps {
+    if lines.is_empty() { continue }
+    shown = pages.sheet_for(freeze, at, :thread(7), Filter {}).rows
+    start = shown.find_where(row => row.label == "dumps") else panic("there's no history")
+    expect shown[start..].map(row => "{row.subject.trim()}") == model_history(dumps)
+    expect shown[start..].all(row => row.link is none)
+  }
+}
