@@ -4,14 +4,13 @@ import ./dump { Thread, ThreadId }
 import ./freeze { Freeze }
 import ./motion { Motion }
 import ./report { Report }
+import ./unseen
 
 // `function` is any part of a function's name, in either case. If it's empty, every stack matches.
 pub data Filter { function: Text = "", motion: Motion? = none }
 
 // A name that's pasted often comes with characters around it that can't be seen.
-pub fn Filter.trimmed(self) -> Str {
-  unicode.trim_where(@function, c => c.is_space() or unicode.is_default_ignorable(c))
-}
+pub fn Filter.trimmed(self) -> Str { unseen.trim(@function) }
 
 pub fn Filter.has_function(self) -> Bool { not @trimmed().is_empty() }
 

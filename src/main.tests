@@ -59,6 +59,29 @@ test "a bad line is reported with its file and number" {
   expect Log.lines[0].starts_with("blockers: a.txt:2: this thread is already in the dump")
 }
 
+const unseen_edge = "the name has a space or an unseen character at its edge"
+
+test "a lock with an unseen edge is refused, and can't hide a deadlock" {
+  lock = each("L\u{200b}", "L\u{a0}", "\u{a0}L")
+  Fs.write_file("a.txt", "thread 7\nat f\nholds {lock}\nwants M\nthread 9\nat g\nholds M\nwants L")
+  expect main() == 1 and Log.lines == ["blockers: a.txt:3: {unseen_edge}"]
+}
+
+test "a function or an offset with an unseen edge is refused" {
+  Fs.write_file("a.txt", "thread 7\nat {each("f +0x1", "f+0x1\u{a0}")}")
+  expect main() == 1 and Log.lines == ["blockers: a.txt:2: {unseen_edge}"]
+}
+
+test "spaces around a line or inside a name are accepted, and so is a thread's unseen edge" {
+  run_as_written()
+  dump = "thread 7 kw\u{a0};at f+0x1/0x8 [touch];holds   big lock;thread 9;at g;wants big lock;"
+  Fs.write_file("a.txt", dump.replace(";", " \t\r\n"))
+  Stdin.after(1s, "q")
+  expect main() == 0
+  expect last_screen().lines()[3..5].map(line => line.words().list().join(" "))
+    == ["│ 1 7 kw\u{a0} f │", "│ │"]
+}
+
 test "a dump with no threads is refused" {
   Fs.write_file("a.txt", "# Nothing was captured.\n")
   expect main() == 1 and Log.lines == ["blockers: a.txt: there are no threads in it"]

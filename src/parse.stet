@@ -2,6 +2,7 @@
 // can't be read makes the whole dump fail.
 import ./dump { Call, Dump, Thread, ThreadId }
 import ./format
+import ./unseen
 
 pub table Problem | message: LogLine {
   unknown_keyword | "expected a line that starts with thread, at, holds, wants or #"
@@ -9,6 +10,7 @@ pub table Problem | message: LogLine {
   repeated_id     | "this thread is already in the dump, and each dump needs a file of its own"
   outside_thread  | "expected a `thread` line before this one"
   missing_name    | "expected the name of a function or a lock"
+  unseen_edge     | "the name has a space or an unseen character at its edge"
   not_utf8        | "the line isn't UTF-8"
   inner_return    | "there's a carriage return inside this line, and only LF or CR LF can end one"
 }
@@ -84,7 +86,9 @@ fn latest(edit threads: Map<ThreadId, Thread>) -> edit Thread fails Problem {
 // Bad bytes aren't replaced here, since that could give two different locks the same name.
 fn read_name(bytes: [u8]) -> Str {
   if bytes.is_empty() { fail Problem.missing_name }
-  bytes.utf8() else fail Problem.not_utf8
+  name = bytes.utf8() else fail Problem.not_utf8
+  check_edges(name)
+  name
 }
 
 fn read_call(frame: Str) -> Call {
@@ -92,5 +96,11 @@ fn read_call(frame: Str) -> Call {
 
   (function, _) = frame.cut_text("+0x")
   if function.is_empty() { fail Problem.missing_name }
+  check_edges(function)  // The offset starts with a plus, and ends where the frame does.
   Call { function, offset: frame[function.size..] }
+}
+
+// A name with an unseen edge looks just like one that it doesn't match.
+fn check_edges(name: Str) {
+  if unseen.is_at_edge_of(name) { fail Problem.unseen_edge }
 }

@@ -1,3 +1,5 @@
+import unicode
+
 test "a dump has threads, with their calls and locks" {
   text = """
     # Taken at 09:14.
@@ -65,6 +67,42 @@ test "only a thread's name may be broken UTF-8" {
     number: 2,
     problem: :not_utf8,
   }
+}
+
+test "no unseen character can be at the edge of a lock, a function or an offset" {
+  for code in 0..=0x10ffff {
+    c = Char.of(u32(code)) else continue
+    if c is '\n' | '\r' or not ("{c}".is_blank() or unicode.is_default_ignorable(c)) { continue }
+    expect read_dump("thread 1\nat f{c}+0x1") fails BadLine { number: 2, problem: :unseen_edge }
+    for line in [
+      "holds _L", "holds L_", "wants _L", "wants L_", "at _f", "at f_", "at _f+0x1", "at f+0x1_",
+      "at f+0x_",
+    ] {
+      text = "thread 1\n{line}"
+      if c is ' ' | '\t' | '\x0c' {
+        expect read_dump(text.replace("_", "{c}")) == read_dump(text.replace("_", ""))
+      } else {
+        expect read_dump(text.replace("_", "{c}")) fails BadLine {
+          number: 2,
+          problem: :unseen_edge,
+        }
+      }
+    }
+
+    // Anywhere else, it's kept.
+    inside = "#{c}\nthread 1 \u{a0}a{c}\u{200b}\nat f{c}g+0x{c}1\nholds a{c}b\nwants b{c}a"
+    expect read_dump(inside).threads[1] == Thread {
+      name: "\u{a0}a{c}\u{200b}",
+      calls: [Call { function: "f{c}g", offset: "+0x{c}1" }],
+      holds: Set.of(["a{c}b"]),
+      wants: Set.of(["b{c}a"]),
+    }
+  }
+}
+
+test "a name that's wholly unseen is refused, and so is one whose edge is beside a space" {
+  line = each("wants \u{200b}", "at \u{feff}+0x1", "holds L\u{200b} ", "holds L \u{200b}")
+  expect read_dump("thread 1\n{line}") fails BadLine { number: 2, problem: :unseen_edge }
 }
 
 // Names are made of these, so that they differ in ways that a parser might be tempted to tidy.
