@@ -27,6 +27,10 @@ pub fn read_dump(contents: [u8]) -> Dump {
     format.are_all_known(lines) and format.are_as_written(result.threads, lines)
   }
 
+  claim if succeeds {
+    every _, thread in result.threads { format.has_clean_names(thread) }
+  }
+
   var threads = Map<ThreadId, Thread>(), number = 0
   for line in (contents.strip_prefix(byte_order_mark) else contents).split('\n') {
     invariant 0 <= number <= lines.size
@@ -35,6 +39,8 @@ pub fn read_dump(contents: [u8]) -> Dump {
     // The threads are just what the lines so far say.
     invariant format.are_all_known(lines[..number])
       and format.are_as_written(threads, lines[..number])
+
+    invariant every _, thread in threads { format.has_clean_names(thread) }
 
     spec before = threads
     number += 1
@@ -47,6 +53,9 @@ pub fn read_dump(contents: [u8]) -> Dump {
 
 fn add_line(edit threads: Map<ThreadId, Thread>, line: [u8]) {
   claim if succeeds { format.is_step(old threads, threads, line) }
+  claim if succeeds and every _, thread in old threads { format.has_clean_names(thread) } {
+    every _, thread in threads { format.has_clean_names(thread) }
+  }
 
   // What follows it may be a line of its own, which would be lost in a comment or a name.
   if line.has('\r') { fail Problem.inner_return }
@@ -93,6 +102,9 @@ fn read_name(bytes: [u8]) -> Str {
 
 fn read_call(frame: Str) -> Call {
   claim if succeeds { result.function + result.offset == frame }
+  claim if succeeds and format.is_clean(frame) {
+    format.is_clean(result.function) and format.is_clean(result.offset)
+  }
 
   (function, _) = frame.cut_text("+0x")
   if function.is_empty() { fail Problem.missing_name }
@@ -102,5 +114,7 @@ fn read_call(frame: Str) -> Call {
 
 // A name with an unseen edge looks just like one that it doesn't match.
 fn check_edges(name: Str) {
+  claim succeeds == format.is_clean(name)
+
   if unseen.is_at_edge_of(name) { fail Problem.unseen_edge }
 }

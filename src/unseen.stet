@@ -5,9 +5,27 @@ import unicode
 pub fn trim(text: Str) -> Str { unicode.trim_where(text, is_unseen) }
 
 pub fn is_at_edge_of(text: Str) -> Bool {
-  var forward = text, backward = text
-  (forward.next_char() is some(first) and is_unseen(first))
-    or (backward.next_back() is some(last) and is_unseen(last))
+  (first_char(text) is some(first) and is_unseen(first))
+    or (last_char(text) is some(last) and is_unseen(last))
 }
 
 fn is_unseen(c: Char) -> Bool { c.is_space() or unicode.is_default_ignorable(c) }
+
+fn first_char(text: Str) -> Char? {
+  claim result == text.char_list().first()
+
+  var rest = text
+  rest.next_char()
+}
+
+fn last_char(text: Str) -> Char? {
+  claim result == text.char_list().last()
+
+  var rest = text
+  last = try rest.next_back()
+  proof utf8_chars_cut(text, rest.size)
+  prove utf8_chars(text.bytes[rest.size..]) == [Int(last)]
+  prove utf8_chars(text).last() == Int(last)
+  prove text.char_list().last() == last
+  last
+}
