@@ -60,3 +60,18 @@ pub fn Freeze.mark(self, ids: [ThreadId]) -> Str {
   first = @motion(ids[0])
   if ids.all(id => @motion(id) == first) { first.mark } else { "mixed" }
 }
+
+// Like the other claims about marks, this is about the calls that return.
+pub proof fn renaming_changes_no_mark(first: Freeze, second: Freeze, ids: List<ThreadId>) {
+  require motion.are_renamed(first.reports, second.reports)
+  claim if first.mark(ids) returns before {
+    if second.mark(ids) returns after { before == after }
+  }
+
+  prove every id in ids {
+    motion.has_moved(first.reports, id) == motion.has_moved(second.reports, id)
+      and motion.has_stayed(first.reports, id) == motion.has_stayed(second.reports, id)
+  } by {
+    motion.names_are_ignored(first.reports, second.reports, id)
+  }
+}

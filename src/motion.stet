@@ -47,10 +47,49 @@ pub fn motion_of(reports: [Report], id: ThreadId) -> Motion {
 
   seen = reports.filter_map(report => sighting(report, id))
   if seen.any(thread => not is_in_same_place(thread, seen[0])) { return :moved }
+
+  prove every report in reports {
+    if shows(report, id) {
+      seen.size > 0 and not differ(report.locks.dump.threads[id], seen[0])
+    }
+  }
+
+  prove not has_moved(reports, id)
   if seen.size >= 2 and seen.size == reports.size { :stayed } else { :unclear }
 }
 
 // Names aren't compared, since a kworker's shows its latest job.
 fn is_in_same_place(a: Thread, b: Thread) -> Bool {
+  claim result == not differ(a, b)
+
   a.calls == b.calls and a.holds == b.holds and a.wants == b.wants
+}
+
+// The dumps have the same threads, with the same calls and locks, but under any names.
+pub spec fn are_renamed(first: [Report], second: [Report]) -> Bool {
+  first.size == second.size and every at in 0..first.size {
+    every id: ThreadId { is_renamed(first[at], second[at], id) }
+  }
+}
+
+spec fn is_renamed(first: Report, second: Report, id: ThreadId) -> Bool {
+  match (first.locks.dump.threads.get(id), second.locks.dump.threads.get(id)) {
+    (some(a), some(b)) => b == Thread { ..a, name: b.name }
+    (none, none) => true
+    else => false
+  }
+}
+
+pub proof fn names_are_ignored(first: [Report], second: [Report], id: ThreadId) {
+  require are_renamed(first, second)
+  claim has_moved(first, id) == has_moved(second, id)
+  claim has_stayed(first, id) == has_stayed(second, id)
+
+  prove every at in 0..first.size { is_renamed(first[at], second[at], id) }
+  prove every at in 0..first.size { shows(first[at], id) == shows(second[at], id) }
+  prove every i in 0..first.size {
+    every j in 0..first.size {
+      disagree(first[i], first[j], id) == disagree(second[i], second[j], id)
+    }
+  }
 }
