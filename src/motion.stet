@@ -14,15 +14,15 @@ pub fn sighting(report: Report, id: ThreadId) -> read Thread? {
   if thread.calls.is_empty() { none } else { thread }
 }
 
-spec fn shows(report: Report, id: ThreadId) -> Bool {
+pub spec fn shows(report: Report, id: ThreadId) -> Bool {
   report.locks.dump.threads.get(id) is some(thread) and thread.calls.size > 0
 }
 
-spec fn disagree(a: Report, b: Report, id: ThreadId) -> Bool {
+pub spec fn disagree(a: Report, b: Report, id: ThreadId) -> Bool {
   shows(a, id) and shows(b, id) and differ(a.locks.dump.threads[id], b.locks.dump.threads[id])
 }
 
-spec fn differ(a: Thread, b: Thread) -> Bool {
+pub spec fn differ(a: Thread, b: Thread) -> Bool {
   a.calls != b.calls or a.holds != b.holds or a.wants != b.wants
 }
 
