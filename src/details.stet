@@ -3,6 +3,7 @@ import ./chains { Ahead, Hop }
 import ./changes
 import ./dump { Dump, Lock, Stack, ThreadId }
 import ./freeze { Freeze }
+import ./motion
 import ./report { Report }
 import ./rows { Page, Row, has_link }
 
@@ -52,12 +53,14 @@ spec fn says_nothing_of_waits(shown: [Row]) -> Bool {
 // The first row leads to the holder, so that Enter alone walks along a chain.
 pub fn thread_page(freeze: Freeze, report: Report, id: ThreadId) -> List<Row> {
   claim is_thread_page(result, report, id)
+  claim result.ends_with(history(freeze, id))
 
   wait_sections(report, id) + own_sections(freeze, report, id)
 }
 
 fn own_sections(freeze: Freeze, report: Report, id: ThreadId) -> List<Row> {
   claim says_nothing_of_waits(result)
+  claim result.ends_with(history(freeze, id))
 
   thread = report.thread(id)
   stack = thread.stack()
@@ -70,7 +73,7 @@ fn own_sections(freeze: Freeze, report: Report, id: ThreadId) -> List<Row> {
   section("holds", thread.holds.map(lock => held_lock_row(report, lock)))
     + section("group", [group])
     + section("stack", calls)
-    + section("dumps", history(freeze, id))
+    + history(freeze, id)
 }
 
 fn wait_sections(report: Report, id: ThreadId) -> List<Row> {
@@ -170,21 +173,45 @@ fn held_lock_row(report: Report, lock: Lock) -> Row {
 }
 
 // Returns how the thread moved, and then what it was doing in each dump and what had changed.
-fn history(freeze: Freeze, id: ThreadId) -> List<Row> {
+pub fn history(freeze: Freeze, id: ThreadId) -> List<Row> {
+  spec count = freeze.reports.size
   claim says_nothing_of_waits(result)
+  claim if count > 1 {
+    result.size > 0
+      and result[1..] == range_list(0, count).flat_map(at => dump_rows(freeze.reports, at, id))
+  }
+
+  // Besides the first row and one for each dump, there's a row exactly when the thread moved.
+  claim (result.size > 1 + count) == motion.has_moved(freeze.reports, id)
 
   if not freeze.has_several_dumps() { return [] }
 
-  var lines: List<Row> = [Row { subject: freeze.motion(id).phrase }]
-  for at, report in freeze.reports {
-    detail = if report.has_thread(id) { rows.activity(report, id) } else { "(not there)" }
-    lines.push(Row { subject: "in dump {at + 1}", detail })
-    for change in changes.in_dump(freeze.reports, at, id) {
-      lines.push(Row { subject: "  {rows.describe_change(change)}" })
-    }
+  var lines = List<Row>()
+  for at in 0..freeze.reports.size {
+    invariant says_nothing_of_waits(lines)
+    invariant lines == range_list(0, at).flat_map(done => dump_rows(freeze.reports, done, id))
+    invariant lines.size >= at
+      and (lines.size > at) == any done in 0..at { changes.has_changed(freeze.reports, done, id) }
+
+    lines += dump_rows(freeze.reports, at, id)
   }
 
-  lines
+  proof changes.moved_if_changed(freeze.reports, id)
+  section("dumps", [Row { subject: freeze.motion(id).phrase }]) + lines
+}
+
+fn dump_rows(reports: [Report], at: Size, id: ThreadId) -> List<Row> {
+  require at < reports.size
+  spec found = changes.in_dump(reports, at, id)
+  claim result.size == 1 + found.size
+    and every i, change in found { result[1 + i] == rows.change_row(change) }
+  claim (result.size > 1) == changes.has_changed(reports, at, id)
+  claim every row in result { row.tone == :plain and row.link is none }
+
+  report = reports[at]
+  detail = if report.has_thread(id) { rows.activity(report, id) } else { "(not there)" }
+  [Row { subject: "in dump {at + 1}", detail }]
+    + changes.in_dump(reports, at, id).map(change => rows.change_row(change))
 }
 
 // The holders come first, and then the waiters.

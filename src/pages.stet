@@ -70,6 +70,11 @@ pub fn sheet_for(freeze: Freeze, dump_at: Size, page: Page, filter: Filter) -> S
   claim is_list(result.rows, shown, page, filter.select(freeze, shown))
   claim is_detail(result.rows, shown, page)
 
+  // A thread's history is the same in every dump that has it, and under any filter.
+  claim if page is :thread(id) and shown.has_thread(id) {
+    result.rows.ends_with(details.history(freeze, id))
+  }
+
   // The harm: she's told of a deadlock that isn't there, or the first screen leaves one out.
   claim if page == :causes or page is :thread(_) {
     every row in result.rows {
@@ -118,6 +123,7 @@ fn absent_thread(id: ThreadId) -> Sheet { absent("Thread {id}", "This thread isn
 
 fn thread_sheet(freeze: Freeze, report: Report, id: ThreadId) -> Sheet {
   claim is_detail(result.rows, report, :thread(id))
+  claim if report.has_thread(id) { result.rows.ends_with(details.history(freeze, id)) }
 
   if not report.has_thread(id) { return absent_thread(id) }
 

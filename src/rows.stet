@@ -106,7 +106,10 @@ pub fn cause_row(report: Report, cause: Cause) -> Row {
   }
 }
 
-pub fn describe_change(change: Change) -> Text {
+// It's indented, since it belongs to the dump's row above it.
+pub fn change_row(change: Change) -> Row { Row { subject: "  {describe_change(change)}" } }
+
+fn describe_change(change: Change) -> Text {
   match change {
     :call_was(number, call) => "call {number} was {describe_call(call)}"
     :call_is_now(number, call) => "call {number} is now {describe_call(call)}"
