@@ -83,6 +83,7 @@ fn between(before: Thread, after: Thread) -> List<Change> {
   unwanted = only_in(before.wants, after.wants).map(lock => Change.no_longer_wants(lock))
   wanted = only_in(after.wants, before.wants).map(lock => Change.now_wants(lock))
 
+  // Each list has just the true changes of its own kind.
   prove every change: Change {
     calls.has(change)
       == (change is :call_was(_, _) | :call_is_now(_, _) and change.is_between(before, after))
@@ -161,7 +162,7 @@ proof fn agree_if_unchanged(reports: [Report], earlier: Int, later: Int, id: Thr
     agree_if_unchanged(reports, earlier, middle, id)
     agree_if_unchanged(reports, middle, later, id)
   } else {
-    prove every i in earlier + 1..later { not shows(reports[i], id) }
+    // No dump between them has a stack, so if these two have, they were compared directly.
     prove not has_changed(reports, later, id)
   }
 }

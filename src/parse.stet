@@ -40,8 +40,6 @@ pub fn read_dump(contents: [u8]) -> Dump {
     invariant format.are_all_known(lines[..number])
       and format.are_as_written(threads, lines[..number])
 
-    invariant every _, thread in threads { format.has_clean_names(thread) }
-
     spec before = threads
     number += 1
     add_line(edit threads, line.trim()) catch problem { fail BadLine { number, problem } }

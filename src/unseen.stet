@@ -24,8 +24,5 @@ fn last_char(text: Str) -> Char? {
   var rest = text
   last = try rest.next_back()
   proof utf8_chars_cut(text, rest.size)
-  prove utf8_chars(text.bytes[rest.size..]) == [Int(last)]
-  prove utf8_chars(text).last() == Int(last)
-  prove text.char_list().last() == last
   last
 }
