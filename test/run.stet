@@ -51,7 +51,8 @@ fn main() {
   steps = [
     ("", "Thread 1 worker, with 1999 waiting behind it"),
     ("2mm\r", "Thread 2000 worker, with 0 waiting behind it"),
-    ("\r", "Thread 1999 worker, with 1 waiting behind it"),
+    ("\x1b[F", "call 1 is now sleep"),                             // End
+    ("\x1b[H\r", "Thread 1999 worker, with 1 waiting behind it"),  // Home, Enter
     ("]", "second.txt"),
     ("3/sleep\r", "Group in sleep"),
   ]
