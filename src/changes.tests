@@ -74,6 +74,7 @@ fn edited(take lines: Lines, how: Edit, edit rng: random.Rng) -> Lines {
 }
 
 test "a history is the model's, whatever the thread is called" (seed: u64, edits: List<Edit>) {
+  set_time_limit(120s)
   var rng = random.new(seed)
   usual = edited([], :start_over, edit rng)
   var dumps = edits.map(how => edited(usual, how, edit rng))
@@ -84,11 +85,12 @@ test "a history is the model's, whatever the thread is called" (seed: u64, edits
     Report("dump", parse.read_dump(heading + lines.map(line => "\n{line.0} {line.1}").join("")))
   }))
 
+  expected = model_history(dumps)
   for at, lines in dumps {
     if lines.is_empty() { continue }
     shown = pages.sheet_for(freeze, at, :thread(7), Filter {}).rows
     start = shown.find_where(row => row.label == "dumps") else panic("there's no history")
-    expect shown[start..].map(row => "{row.subject.trim()}") == model_history(dumps)
+    expect shown[start..].map(row => "{row.subject.trim()}") == expected
     expect shown[start..].all(row => row.link is none)
   }
 }
