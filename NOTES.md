@@ -1,7 +1,11 @@
 # Notes
 
 ## Open questions about the spec
-There are none.
+1. A line that's unread for bad UTF-8 or a carriage return isn't taken for a task line or a lock
+   heading at all. So a file whose only ones are damaged like that has no dump to show, isn't a log,
+   and is refused as before. Should it open on its unread lines instead?
+2. A lock heading ends the search for a task's `Call trace:`, as the next task line does. Otherwise
+   a running task, which has none, would get the stack of some later warning. Is that what's meant?
 
 ## Rules that must always hold
 1. I'm told of a deadlock only when the recorded waits form a closed loop, and every thread that's
@@ -16,6 +20,10 @@ There are none.
    that's shown is a true difference between those two dumps.
 9. Renaming threads never changes a mark.
 10. No accepted dump has a lock, a function or an offset with an unseen character at either end.
+11. Every line of a log that isn't blank is either used or listed as unread, and never both.
+12. Wanting a lock, or being unsure of it, never makes a thread its holder.
+13. A log gives the same groups, counts, causes and marks as its threads would in the program's own
+    format.
 
 ## Other rules
 - A lock can have several holders, as a read lock does, and a waiter waits for all of them. A thread
@@ -43,12 +51,27 @@ There are none.
 - A filter keeps a group if one of its threads matches, and a cause if it is or holds up a thread
   that matches. Changing the filter goes back to the list. Spaces and other unseen characters at
   either end of a filter are ignored, so one that has nothing else hides nothing.
-- A dump is refused if it has no threads, has one thread number twice, has a carriage return in the
-  middle of a line, or has a line that isn't UTF-8, apart from a comment or a thread's name. So is a
-  file that's named twice. The exit code is then 1. It's 2 for a wrong command line, and 130 after
-  Ctrl-C.
-- A dump is also refused, with its file and line and exit code 1, if a lock's name, a function's
-  name or an offset begins or ends with an unseen character. Those are the ones that a filter
-  ignores: Unicode's white space and its default ignorables. Spaces, tabs and form feeds around a
-  line and after its keyword are no part of a name. The inside of a name or an offset, threads'
-  names and comments aren't checked for them.
+- A dump in the program's own format is refused if it has no threads, has one thread number twice,
+  has a carriage return in the middle of a line, or has a line that isn't UTF-8, apart from a
+  comment or a thread's name. So is any file that's named twice. The exit code is then 1. It's 2 for
+  a wrong command line, and 130 after Ctrl-C.
+- Such a dump is also refused, with its file and line and exit code 1, if a lock's name, a
+  function's name or an offset begins or ends with an unseen character. Those are the ones that a
+  filter ignores: Unicode's white space and its default ignorables. Spaces, tabs and form feeds
+  around a line and after its keyword are no part of a name. The inside of a name or an offset,
+  threads' names and comments aren't checked for them.
+- No line makes a log be refused. One that would be, for its UTF-8, a carriage return or an unseen
+  edge, is unread and has no other effect. So is one with a number that's too large for 63 bits.
+- In a log's prefix, tabs count as spaces, a group ends at its first `]`, and bad UTF-8 is ignored.
+  A carriage return there still makes the line unread. A byte-order mark, and white space at the end
+  of a line, are ignored.
+- A task's name runs to the last ` state:` that has a ` pid:` after it, and a heading's to its last
+  `/`. If a thread has both, it gets the task line's name. A lock's class ends at the first `){`.
+- A `Call trace:` line has nothing else on it. Only a task's first is used. A later one ends the
+  stack and is unread. A task with no calls under it has no stack.
+- A line that starts `sysrq: Show` ends neither a stack nor a list of locks.
+- If a list of locks stops before number N−1, all that were read are held, and none is wanted.
+- A thread's page has an unsure lock after those that it holds, and the lock's page ends with such
+  threads. A lock that's only unsure has a page too, on which its holder is unknown.
+- The list of unread lines is that of the current dump's whole file, and is empty for a file in the
+  program's own format. Its rows open nothing, no filter hides them, and a long one wraps.
