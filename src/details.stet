@@ -70,7 +70,9 @@ fn own_sections(freeze: Freeze, report: Report, id: ThreadId) -> List<Row> {
   }
 
   calls = thread.calls.map(call => Row { subject: call.as_written() })
-  section("holds", thread.holds.map(lock => held_lock_row(report, lock)))
+  unsure: List<Row> = if thread.unsure is some(lock) { [lock_row(report, lock)] } else { [] }
+  section("holds", thread.holds.map(lock => lock_row(report, lock)))
+    + section("unsure", unsure)
     + section("group", [group])
     + section("stack", calls)
     + history(freeze, id)
@@ -163,7 +165,7 @@ fn further_row(report: Report, hop: Hop) -> Row {
   Row { ..row, detail: "{row.detail}, wanted by {hop.waiter}" }
 }
 
-fn held_lock_row(report: Report, lock: Lock) -> Row {
+fn lock_row(report: Report, lock: Lock) -> Row {
   waiters = report.locks.waiters_for(lock).size
   Row {
     subject: lock,
@@ -235,9 +237,10 @@ pub fn lock_page(report: Report, lock: Lock) -> List<Row> {
 
   held_by = section("held by", holders)
   wanted_by = section("wanted by", thread_rows(report, report.locks.waiters_for(lock)))
+  unsure = section("unsure", thread_rows(report, report.locks.unsure_of(lock)))
   prove (held_by + wanted_by)[..held_by.size] == held_by
   prove (held_by + wanted_by)[held_by.size..] == wanted_by
-  held_by + wanted_by
+  held_by + wanted_by + unsure
 }
 
 // It opens every thread that has the stack, and no other.

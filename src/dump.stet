@@ -16,6 +16,7 @@ pub data Thread {
   calls: List<Call> = [],  // The innermost call comes first.
   holds: Set<Lock> = Set(),
   wants: Set<Lock> = Set(),
+  unsure: Lock? = none,  // A lock that it may hold or may be waiting for. It counts as neither.
 }
 
 // The functions of a thread's calls, without their offsets.

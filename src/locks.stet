@@ -69,6 +69,10 @@ pub fn Locks.waiters_for(self, lock: Lock) -> Set<ThreadId> {
   @waiters.get(lock) else Set()
 }
 
+pub fn Locks.unsure_of(self, lock: Lock) -> Set<ThreadId> {
+  Set.of(@dump.threads.keys().filter(id => @dump.threads[id].unsure == lock))
+}
+
 // Returns the locks at which a chain of waits ends as unknown.
 pub fn Locks.unknown(self) -> List<Lock> {
   claim every lock: Lock {

@@ -138,7 +138,9 @@ fn lock_sheet(report: Report, lock: Lock) -> Sheet {
   claim is_detail(result.rows, report, :lock(lock))
 
   title = "Lock {lock}"
-  if report.locks.holders_of(lock).is_empty() and report.locks.waiters_for(lock).is_empty() {
+  if report.locks.holders_of(lock).is_empty()
+      and report.locks.waiters_for(lock).is_empty()
+      and report.locks.unsure_of(lock).is_empty() {
     return absent(title, "This lock isn't in this dump.")
   }
 

@@ -64,3 +64,38 @@ test "a thread's page says where it was in each of four dumps" {
     "  call 1 is now f ",
   ]
 }
+
+// Threads 9 and 8 are unsure of A, and 9 holds B.
+fn unsure_beside(others: Str) -> Freeze {
+  var dump = parse.read_dump("thread 9\nholds B\nthread 8\n{others}")
+  dump.threads[9].unsure = "A"
+  dump.threads[8].unsure = "A"
+  Freeze([Report("dump", dump)])
+}
+
+fn outline(freeze: Freeze, page: Page) -> List<(Text, Page?)> {
+  sheet_for(freeze, 0, page, Filter {}).rows.map(row => (row.label, row.link))
+}
+
+test "a thread's page has an unsure lock after those that it holds" {
+  expect outline(unsure_beside(""), :thread(9))
+    == [("waits for", none), ("holds", :lock("B")), ("unsure", :lock("A")), ("group", :group([]))]
+}
+
+test "a lock's page ends with the threads that are unsure of it" {
+  expect outline(unsure_beside("thread 1\nwants A\nthread 2\nholds A"), :lock("A")) == [
+    ("held by", :thread(2)),
+    ("wanted by", :thread(1)),
+    ("unsure", :thread(8)),
+    ("", :thread(9)),
+  ]
+}
+
+test "a lock that's only unsure has a page" {
+  expect outline(unsure_beside(""), :lock("A"))
+    == [("held by", none), ("unsure", :thread(8)), ("", :thread(9))]
+}
+
+test "a thread that's unsure of a lock isn't blamed for it, and isn't counted as waiting" {
+  expect outline(unsure_beside("thread 1\nwants A"), :causes) == [("1", :lock("A"))]
+}
