@@ -18,7 +18,7 @@ pub table Problem | message: LogLine {
 pub data BadLine { number: Int, problem: Problem }
 
 const blank = ascii_set(" \t")
-const byte_order_mark = "\u{feff}"
+pub const byte_order_mark = "\u{feff}"
 
 pub fn read_dump(contents: [u8]) -> Dump {
   // No line is skipped, and each call and lock goes to its own thread, spelled as it was written.
@@ -68,7 +68,7 @@ fn add_line(edit threads: Map<ThreadId, Thread>, line: [u8]) {
   }
 }
 
-fn first_word(line: [u8]) -> ([u8], [u8]) {
+pub fn first_word(line: [u8]) -> ([u8], [u8]) {
   claim result.0 == format.keyword_of(line) and result.1 == format.rest_of(line)
 
   end = line.find_in(blank) else line.size
@@ -91,14 +91,14 @@ fn latest(edit threads: Map<ThreadId, Thread>) -> edit Thread fails Problem {
 }
 
 // Bad bytes aren't replaced here, since that could give two different locks the same name.
-fn read_name(bytes: [u8]) -> Str {
+pub fn read_name(bytes: [u8]) -> Str {
   if bytes.is_empty() { fail Problem.missing_name }
   name = bytes.utf8() else fail Problem.not_utf8
   check_edges(name)
   name
 }
 
-fn read_call(frame: Str) -> Call {
+pub fn read_call(frame: Str) -> Call {
   claim if succeeds { result.function + result.offset == frame }
   claim if succeeds and format.is_clean(frame) {
     format.is_clean(result.function) and format.is_clean(result.offset)
