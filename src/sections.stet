@@ -1,0 +1,72 @@
+// Gathers a log's lines under their task lines and lock headings, and lists those that are left.
+import ./dump { Call, Lock, ThreadId }
+import ./messages { Line, Message }
+
+// A task line or a lock heading, with what's under it. Lines are numbered from 1.
+pub data Section {
+  number: Int,
+  id: ThreadId,
+  name: Text,
+  follows_show: Bool,  // There's a `sysrq: Show` line between the last section's start and this.
+  body: Body,
+}
+
+pub type Body = stack(Trace) | locks(Listing)
+
+// `seen` counts the `Call trace:` lines so far. The first begins the stack, and the second ends it.
+pub data Trace { seen: Int = 0, calls: List<Call> = [] }
+
+// `count` is how many locks the heading announced, which may be more than could be read.
+pub data Listing { count: Int, locks: List<Lock> = [] }
+
+pub data Unread { number: Int, text: Text }
+
+pub fn gather(lines: [Line]) -> (List<Section>, List<Unread>) {
+  var sections = List<Section>(), unread = List<Unread>(), follows_show = false
+  for at, line in lines {
+    number = at + 1
+    match line.message {
+      :blank => {}
+      :show => follows_show = true
+      :task(id, name) => {
+        sections.push(Section { number, id, name, follows_show, body: :stack(Trace {}) })
+        follows_show = false
+      }
+      :heading(id, name, count) => {
+        sections.push(Section { number, id, name, follows_show, body: :locks(Listing { count }) })
+        follows_show = false
+      }
+      :call_trace | :call(_) | :lock(_, _) | :other => {
+        is_used = not sections.is_empty() and sections[sections.size - 1].body.add(line.message)
+        if not is_used { unread.push(Unread { number, text: line.text.utf8_lossy() }) }
+      }
+    }
+  }
+
+  (sections, unread)
+}
+
+// Returns whether the line was used.
+fn Body.add(edit self, message: Message) -> Bool {
+  match edit self {
+    :stack(trace) => trace.add(message)
+    :locks(listing) => listing.add(message)
+  }
+}
+
+fn Trace.add(edit self, message: Message) -> Bool {
+  match message {
+    :call_trace => @seen += 1
+    :call(call) => if @seen == 1 { @calls.push(call) }
+    else => return false
+  }
+
+  @seen == 1
+}
+
+fn Listing.add(edit self, message: Message) -> Bool {
+  :lock(turn, lock) = message else return false
+  if turn != @locks.size or turn >= @count { return false }
+  @locks.push(lock)
+  true
+}

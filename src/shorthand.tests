@@ -1,0 +1,23 @@
+// Writes logs for tests. A semicolon ends each line, and these stand for one line each:
+//   T(7)       a task line for thread 7, whose name is t7
+//   CT         `Call trace:`
+//   C(f)       a call of f
+//   H(2,7)     a heading for the 2 locks of thread 7
+//   L(0,a0,A)  lock number 0, whose address is a0 and whose class is A
+
+pub fn expand(log: Str) -> Text {
+  log.split(';').map(line => expand_line(line.trim())).join("\n")
+}
+
+fn expand_line(line: Str) -> Text {
+  if line == "CT" { return "Call trace:" }
+  (letter, some(rest)) = line.cut('(') else return line
+  match (letter, rest.trim_suffix(")").split(',').list()) {
+    ("T", [id]) => "task:t{id} state:D stack:0 pid:{id} ppid:2 flags:0x0"
+    ("C", [function]) => " {function}+0x10/0x40"
+    ("H", [count, id]) =>
+      "{count} {if count == "1" { "lock" } else { "locks" }} held by t{id}/{id}:"
+    ("L", [turn, address, class]) => " #{turn}: {address} ({class})\{+.+.}-\{3:3}, at: x+0x1/0x2"
+    else => line
+  }
+}
