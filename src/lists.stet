@@ -1,5 +1,5 @@
-// The three lists that give an overview of a dump. Each has only the rows that concern the `chosen`
-// threads, but its counts are always those of the whole dump.
+// The lists that give an overview of a dump. One that's given `chosen` threads has only the rows
+// that concern those, but its counts are always those of the whole dump.
 import ./causes { Finding }
 import ./chains
 import ./dump { Stack, ThreadId }
@@ -87,4 +87,8 @@ pub fn group_list(report: Report, chosen: Set<ThreadId>) -> List<Row> {
     link: :group(stack),
     threads: report.groups[stack].keys(),
   })
+}
+
+pub fn unread_list(report: Report) -> List<Row> {
+  report.unread_lines().map(line => Row { label: "{line.number}", subject: line.text })
 }

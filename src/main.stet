@@ -9,13 +9,13 @@ import terminal
 import extra/term_ui as ui
 import ./app { App }
 import ./freeze { Freeze }
-import ./parse
+import ./loading
 import ./report { Report }
 import ./view
 
 // Shows who is blocking whom in the thread dumps of a frozen system.
 data Options {
-  dumps: Files,  // one or more dumps of the same freeze
+  dumps: Files,  // one or more dumps or kernel logs of the same freeze
 }
 
 type Files = List<cli.File> where it.size > 0
@@ -30,22 +30,22 @@ const time_to_stop = 5s
 // With the mouse off, the terminal still lets the user select a function's name and copy it.
 const screen_options = ui.Options { uses_mouse: false, uses_alt: false }
 
-fn load(file: cli.File) -> Report {
+fn load(file: cli.File) -> List<Report> {
   name = system.unquoted_line(file.text())
   contents = io.read(file.path()) catch e { fail LoadError { message: "{e}" } }
-  dump = parse.read_dump(contents) catch bad {
+  reports = loading.reports_in(file.text(), contents) catch bad {
     fail LoadError { message: "{name}:{bad.number}: {bad.problem.message}" }
   }
 
-  if dump.threads.is_empty() {
+  if reports.is_empty() {
     fail LoadError { message: "{name}: there are no threads in it" }
   }
 
-  Report(file.text(), dump)
+  reports
 }
 
 fn load_all(files: Files) -> Freeze {
-  reports = files.map(file => load(file))
+  reports = files.flat_map(file => load(file))
 
   // If a dump were compared with itself, every thread would seem to have stayed put.
   for at, file in files {

@@ -87,6 +87,27 @@ test "a dump with no threads is refused" {
   expect main() == 1 and Log.lines == ["blockers: a.txt: there are no threads in it"]
 }
 
+test "a file with no task line or lock heading isn't a log, and is refused" {
+  Fs.write_file("a.txt", each("hello", "sysrq: Show State\nCall trace:", "task:a state:D\r pid:7"))
+  expect main() == 1 and Log.lines.size == 1 and Log.lines[0].starts_with("blockers: a.txt:1: ")
+}
+
+test "a log's dumps count in order, among the other files'"
+    with Env = FakeEnv { vars: Map(), arguments: ["a.txt", "k.log", "b.txt"] } {
+  run_as_written()
+  write_four_dumps()
+  Fs.write_file("k.log", "thread 1\n1 lock held by a/7:\nhello\n1 lock held by a/7:\n")
+  (keys, heading, tab) = each(
+    ("1", "Dump 1 of 4  a.txt ", "4 Unread (0)"),
+    ("]", "Dump 2 of 4  k.log:2 ", "4 Unread (2)"),
+    ("]]", "Dump 3 of 4  k.log:4 ", "4 Unread (2)"),
+    ("]]]", "Dump 4 of 4  b.txt ", "4 Unread (0)"),
+  )
+  Stdin.after(1s, keys)
+  Stdin.after(2s, "q")
+  expect main() == 0 and last_screen().starts_with(heading) and last_screen().contains(tab)
+}
+
 test "a missing file is reported" with Env = FakeEnv { vars: Map(), arguments: ["lost.txt"] } {
   expect main() == 1 and Log.lines == ["blockers: \"lost.txt\": no such file or folder"]
 }

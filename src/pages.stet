@@ -34,7 +34,7 @@ spec fn is_list(shown: [Row], report: Report, page: Page, chosen: Set<ThreadId>)
 spec fn is_detail(shown: [Row], report: Report, page: Page) -> Bool {
   dump = report.locks.dump
   match page {
-    :causes | :threads | :groups => true
+    :causes | :threads | :groups | :unread => true
     :thread(id) => if dump.threads.has(id) {
       details.is_thread_page(shown, report, id)
     } else {
@@ -108,6 +108,11 @@ pub fn sheet_for(freeze: Freeze, dump_at: Size, page: Page, filter: Filter) -> S
     :groups => Sheet {
       title: "Groups with the same stack, by size",
       rows: lists.group_list(report, filter.select(freeze, report)),
+    }
+    :unread => Sheet {
+      title: "Lines of this file that weren't read",
+      rows: lists.unread_list(report),
+      if_empty: "Every line of this file was read.",
     }
     :thread(id) => thread_sheet(freeze, report, id)
     :lock(lock) => lock_sheet(report, lock)

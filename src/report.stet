@@ -4,6 +4,7 @@ import ./dump { Dump, Thread, ThreadId }
 import ./groups { Groups }
 import ./locks { Locks }
 import ./ranking { Rank }
+import ./sections { Unread }
 
 pub type Report {
   pub readonly name: Text,
@@ -11,6 +12,9 @@ pub type Report {
   pub readonly groups: Groups,
   pub readonly ranks: List<Rank>,
   pub readonly findings: List<Finding>,
+
+  // If the dump is from a log, the unread lines of that whole file, which its other dumps share.
+  pub readonly unread: Frozen<List<Unread>>?,
 }
   // What's stored is the whole of what was proved about the dump.
   claim groups.are_right(@groups, @locks.dump)
@@ -18,7 +22,7 @@ pub type Report {
   claim causes.are_right(@findings, @locks.dump)
   claim causes.have_right_counts(@findings, @locks)
 
-pub fn Report.new(name: Str, take dump: Dump) -> Report {
+pub fn Report.new(name: Str, take dump: Dump, take unread: Frozen<List<Unread>>? = none) -> Report {
   claim identical(result.locks.dump, dump) and result.name == name
 
   locks = Locks(dump)
@@ -28,9 +32,14 @@ pub fn Report.new(name: Str, take dump: Dump) -> Report {
     ranks: ranking.rank_threads(locks),
     findings: causes.rank_causes(locks),
     locks,
+    unread,
   }
 }
 
 pub fn Report.has_thread(self, id: ThreadId) -> Bool { @locks.dump.threads.has(id) }
 
 pub fn Report.thread(self, id: ThreadId) -> read Thread { @locks.dump.threads[id] }
+
+pub fn Report.unread_lines(self) -> [Unread] {
+  if @unread is some(lines) { lines.value } else { [] }
+}

@@ -8,6 +8,7 @@ pub type Page =
   | causes
   | threads
   | groups
+  | unread
   | thread(ThreadId)
   | lock(Lock)
   | group(Stack)

@@ -11,6 +11,7 @@ table Tab | key: Char | title: Str | page: Page {
   causes  | '1'       | "Causes"   | :causes
   threads | '2'       | "Threads"  | :threads
   groups  | '3'       | "Groups"   | :groups
+  unread  | '4'       | "Unread"   | :unread
 }
 
 const muted = Style { dim: true }
@@ -56,8 +57,11 @@ fn heading(app: App) {
 fn tabs(edit app: App) {
   ui.row(gap: 1, () => {
     for tab in Tab.all {
+      if tab == :unread and not app.freeze.has_log() { continue }
+      count = if tab == :unread { " ({app.report().unread_lines().size})" } else { "" }
+      words = "{tab.key} {tab.title}{count}"
       is_current = app.list() == tab.page
-      title = if is_current { "[{tab.key} {tab.title}]" } else { " {tab.key} {tab.title} " }
+      title = if is_current { "[{words}]" } else { " {words} " }
       ui.label(title, style: if is_current { Style { color: :cyan, bold: true } } else { muted })
       if ui.is_pressed(:char(tab.key)) { app.show_list(tab.page) }
     }
@@ -139,8 +143,9 @@ fn preview(freeze: Freeze, sheet: Sheet, height: Size) {
 fn current_page(edit app: App) {
   sheet = app.sheet
 
-  // A list keeps to one line for each row, and the page behind it has the rest.
-  wraps = app.depth() > 0
+  // A list keeps to one line for each row, and the page behind it has the rest. An unread line has
+  // no such page.
+  wraps = app.depth() > 0 or app.page == :unread
   ui.panel(sheet.title, height: :fill, () => {
     if sheet.rows.is_empty() { return ui.text(sheet.if_empty) }
 

@@ -1,0 +1,24 @@
+// Reads a file, which is either a dump in the program's own format or a kernel's log.
+import ./logs
+import ./messages
+import ./parse
+import ./report { Report }
+import ./sections
+
+// Returns a report for each dump in the file, and none if it has no threads.
+pub fn reports_in(name: Str, contents: [u8]) -> List<Report> {
+  // The program's own format refuses a task line or a lock heading, so what it accepts is no log.
+  dump = parse.read_dump(contents) catch bad {
+    reports = reports_in_log(name, contents)
+    if reports.is_empty() { fail bad }
+    return reports
+  }
+
+  if dump.threads.is_empty() { [] } else { [Report(name, dump)] }
+}
+
+fn reports_in_log(name: Str, contents: [u8]) -> List<Report> {
+  (found, unread) = sections.gather(messages.read_lines(contents))
+  shared_unread = Frozen.of(unread)
+  logs.dumps_of(found).map(logged => Report("{name}:{logged.number}", logged.dump, shared_unread))
+}
