@@ -75,3 +75,5 @@
   threads. A lock that's only unsure has a page too, on which its holder is unknown.
 - The list of unread lines is that of the current dump's whole file, and is empty for a file in the
   program's own format. Its rows open nothing, no filter hides them, and a long one wraps.
+- With a log loaded and `m` on, the words for the filters get a line of their own if they don't fit
+  beside the four tabs.

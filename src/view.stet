@@ -55,32 +55,56 @@ fn heading(app: App) {
 }
 
 fn tabs(edit app: App) {
-  ui.row(gap: 1, () => {
-    for tab in Tab.all {
-      if tab == :unread and not app.freeze.has_log() { continue }
-      count = if tab == :unread { " ({app.report().unread_lines().size})" } else { "" }
-      words = "{tab.key} {tab.title}{count}"
-      is_current = app.list() == tab.page
-      title = if is_current { "[{words}]" } else { " {words} " }
-      ui.label(title, style: if is_current { Style { color: :cyan, bold: true } } else { muted })
-      if ui.is_pressed(:char(tab.key)) { app.show_list(tab.page) }
-    }
+  shown = Tab.all.filter(tab => tab != :unread or app.freeze.has_log())
+  ui.with_size(height: :auto, (width, _) => {
+    // The fourth tab can leave too little room to name both filters.
+    room = width - shown.sum(tab => tab_title(app, tab).size + 1)
+    is_crowded =
+      shown.has(:unread) and app.filter.motion is not none and summary_width(app.filter) > room
+    ui.row(gap: 1, () => {
+      for tab in shown {
+        is_current = app.list() == tab.page
+        ui.label(
+          tab_title(app, tab),
+          style: if is_current { Style { color: :cyan, bold: true } } else { muted },
+        )
+        if ui.is_pressed(:char(tab.key)) { app.show_list(tab.page) }
+      }
 
-    if app.filter.is_on() { filter_summary(app.filter) }
+      if app.filter.is_on() and not is_crowded { filter_summary(app.filter) }
+    })
+
+    if is_crowded { ui.row(gap: 1, () => filter_summary(app.filter)) }
   })
+}
+
+fn tab_title(app: App, tab: Tab) -> Text {
+  count = if tab == :unread { " ({app.report().unread_lines().size})" } else { "" }
+  words = "{tab.key} {tab.title}{count}"
+  if app.list() == tab.page { "[{words}]" } else { " {words} " }
 }
 
 // If there's no room for it all, the function's name is what's cut short.
 fn filter_summary(filter: Filter) {
   style = Style { color: :cyan }
+  (threads, motion) = summary_words(filter)
+  ui.label(threads, style: style, align: :right, width: :fill)
+  if motion is some(words) { ui.label(words, style: style) }
+}
+
+fn summary_words(filter: Filter) -> (Text, Text?) {
   threads = if filter.has_function() {
     "only threads in {filter.trimmed()}"
   } else {
     "only threads"
   }
 
-  ui.label(threads, style: style, align: :right, width: :fill)
-  if filter.motion is some(wanted) { ui.label("that {wanted.phrase}", style: style) }
+  (threads, filter.motion.map(wanted => "that {wanted.phrase}"))
+}
+
+fn summary_width(filter: Filter) -> Int {
+  (threads, motion) = summary_words(filter)
+  tui.display_width(if motion is some(words) { "{threads} {words}" } else { threads })
 }
 
 fn navigation_keys(edit app: App) {

@@ -576,6 +576,25 @@ test "a log can be compared with a dump in the program's own format" {
   expect rows_after("4]", files) == ["Every line of this file was read."]
 }
 
+test "the fourth tab doesn't keep the heading from naming each filter" (
+  length: u8,
+  columns: Columns,
+) {
+  (presses, phrase) = each(("m", "stayed put"), ("mm", "moved"), ("mmm", "can't be compared"))
+  keys = "/{"日".repeat(Int(length))}\r{presses}"
+  lines = lines_after(keys, expand("T(7); T(7)" + "; hello".repeat(100)), columns)
+  heading = lines[1..3].filter(line => not line.starts_with("╭")).join(" ")
+  expect heading.starts_with("[1 Causes] 2 Threads 3 Groups 4 Unread (100) only threads ")
+  expect heading.contains(if length > 0 { "only threads in 日" } else { "only threads that" })
+  expect heading.ends_with(" that {phrase}")
+}
+
+test "the filters stay beside the four tabs if they fit" {
+  lines = lines_after("m", expand("T(7); T(7)" + "; hello".repeat(1000)), columns: 80)
+  expect lines[1].ends_with("4 Unread (1000) only threads that stayed put")
+  expect lines[2].starts_with("╭")
+}
+
 test "with no log there's no fourth list" {
   dump = "# task:t7 state:D pid:7\nthread 7 1 lock held by t7/7:\nat f+0x10/0x40\nholds A@a0"
   expect lines_after(each("", "4"), dump)[1] == "[1 Causes] 2 Threads 3 Groups"
