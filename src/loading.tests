@@ -1,0 +1,181 @@
+// Compares generated logs with a slow model, which converts them to the program's own format as a
+// person would: by finding each task line or heading, and reading on from there.
+import random
+import ./filter { Filter }
+import ./freeze { Freeze }
+import ./pages
+import ./rows { Page }
+import ./shorthand
+
+type Entry =
+  | task(Int)
+  | call_trace
+  | call(Text)
+  | heading(Int, Int)  // the count, and then the thread
+  | lock(Int, Text)
+  | show
+  | noise
+  | blank
+
+const functions = ["f", "g", "__mutex_lock", "down_read"]
+const prefixes = ["", "<6>", "[ 1.5] ", "<4>[ 1.5][ T1] "]
+
+fn spell(entry: Entry) -> Text {
+  shorthand.expand(match entry {
+    :task(id) => "T({id})"
+    :call_trace => "CT"
+    :call(function) => "C({function})"
+    :heading(count, id) => "H({count},{id})"
+    :lock(turn, address) => "L({turn},{address},A/{turn})"
+    :show => "sysrq: Show State"
+    :noise => "? down_read+0x1/0x2"
+    :blank => ""
+  })
+}
+
+// Lines at random would seldom make a wait, so this writes whole dumps and then damages them.
+fn random_log(edit rng: random.Rng) -> List<Entry> {
+  var log: List<Entry> = [:task(1)]
+  for _ in 0..=rng.below(3) {
+    for id in 1..=4 {
+      if rng.below(5) == 0 { continue }
+      log.extend([:task(id), :call_trace])
+      for _ in 0..rng.below(3) { log.push(:call(functions[rng.below(4)])) }
+    }
+
+    for id in 1..=4 {
+      count = rng.below(4)
+      if rng.below(5) > 0 { log.push(:heading(count, id)) }
+      for turn in 0..count { log.push(:lock(turn, "a{rng.below(4)}")) }
+    }
+  }
+
+  for _ in 0..rng.below(20) {
+    strays: List<Entry> = [:show, :noise, :blank, log[rng.below(log.size)]]
+    log.insert(rng.below(log.size + 1), strays[rng.below(4)])
+  }
+
+  log
+}
+
+fn is_head(entry: Entry) -> Bool { entry is :task(_) | :heading(_, _) }
+
+fn model_starts(log: [Entry]) -> List<Int> {
+  var starts = List<Int>()
+  for at, entry in log {
+    if not is_head(entry) { continue }
+    so_far = log[(starts.last() else at)..at]
+    is_new = match entry {
+      :heading(_, id) => so_far.any(earlier => earlier is :heading(_, other) and other == id)
+      else => so_far.any(earlier => earlier == entry or earlier is :heading(_, _) | :show)
+    }
+
+    if starts.is_empty() or is_new { starts.push(at) }
+  }
+
+  starts
+}
+
+// Returns the positions of the lines that the task line or heading at `head` uses.
+fn model_under(log: [Entry], head: Int) -> List<Int> {
+  var used = List<Int>()
+  for at in head + 1..log.size {
+    if is_head(log[at]) { break }
+    if log[head] is :heading(count, _) {
+      if log[at] is :lock(turn, _) and turn == used.size and turn < count { used.push(at) }
+    } else if log[at] == :call_trace {
+      if not used.is_empty() { break }
+      used.push(at)
+    } else if log[at] is :call(_) and not used.is_empty() {
+      used.push(at)
+    }
+  }
+
+  used
+}
+
+fn model_unread(log: [Entry]) -> List<(Int, Text)> {
+  var used = Set<Int>(), unread = List<(Int, Text)>()
+  for at, entry in log {
+    if is_head(entry) {
+      used.extend(model_under(log, at))
+    } else if not used.has(at) and entry is not :show | :blank {
+      unread.push((at + 1, spell(entry).trim()))
+    }
+  }
+
+  unread
+}
+
+// Writes one dump in the program's own format. An unsure lock goes in a comment.
+fn model_dump(log: [Entry]) -> Text {
+  var threads = Map<Int, Text>()
+  for head, entry in log {
+    id = match entry {
+      :task(number) | :heading(_, number) => number
+      else => continue
+    }
+
+    edit text = threads.get_or_insert(id, "thread {id} t{id}\n")
+    for at in model_under(log, head) {
+      if log[at] is :call(function) { text.add("at {function}+0x10/0x40\n") }
+      if log[at] is :lock(turn, address) and entry is :heading(count, _) {
+        keyword = if turn < count - 1 {
+          "holds"
+        } else if text.contains("mutex_lock") or text.contains("down_read") {
+          "wants"
+        } else if text.contains("\nat ") {
+          "holds"
+        } else {
+          "# {id} is unsure of"
+        }
+
+        text.add("{keyword} A@{address}\n")
+      }
+    }
+  }
+
+  threads.values().join("")
+}
+
+// Returns each row of a list, as its count, its words and its mark.
+fn listed(freeze: Freeze, at: Size, page: Page) -> List<Text> {
+  pages.sheet_for(freeze, at, page, Filter {}).rows
+    .map(row => "{row.label} {row.subject} {row.detail} {freeze.mark(row.threads)}")
+}
+
+test "a log gives what its threads would in the program's own format" (seed: u64) {
+  var rng = random.new(seed)
+  log = random_log(edit rng)
+  text = log.map(entry => prefixes[rng.below(4)] + spell(entry)).join(each("\n", "\r\n"))
+  freeze = Freeze(reports_in("k.log", text))
+
+  starts = model_starts(log)
+  expect freeze.reports.map(report => report.name) == starts.map(at => "k.log:{at + 1}")
+
+  files = List.filled_by(starts.size, at => {
+    model_dump(log[starts[at]..(starts.get(at + 1) else log.size)])
+  })
+
+  own = Freeze(files.flat_map(file => reports_in("own.txt", file)))
+  for at, report in freeze.reports {
+    expect report.unread_lines().map(line => (line.number, line.text)) == model_unread(log)
+
+    var threads = copy report.locks.dump.threads, unsure = List<Text>()
+    for id in threads.keys() {
+      if threads[id].unsure.take() is some(lock) { unsure.push("# {id} is unsure of {lock}") }
+    }
+
+    expect threads == own.reports[at].locks.dump.threads
+    expect unsure == files[at].lines().filter(line => line.starts_with("#")).map(line => "{line}")
+    for page in [Page.causes, Page.threads, Page.groups] {
+      expect listed(freeze, at, page) == listed(own, at, page)
+    }
+  }
+}
+
+test "no bytes make a log be refused" (before: List<u8>, inside: List<u8>, after: List<u8>) {
+  start = each("", "task:", "1 lock held by ", "#0: a0 (", "f+0x1/0x2 ", "<6>[")
+  log = concat([before, "\ntask:a state:D pid:7\nCall trace:\n", start, inside, "\n", after])
+  expect reports_in("k.log", log).any(report => report.has_thread(7))
+}
