@@ -24,6 +24,25 @@ fn long_chain(last_function: Str) -> Text {
   text
 }
 
+// The same chain as the kernel would print it, with an unread line for each thread.
+fn logged_chain(last_function: Str) -> Text {
+  var lines: List<Text> = ["sysrq: Show State"]
+  for id in 1..=thread_count {
+    lines.extend(["task:worker state:D pid:{id} ppid:2", "Workqueue: job{id}", "Call trace:"])
+    if id == thread_count { lines.push(" {last_function}+0x10/0x40") }
+    if id > 1 { lines.push(" __mutex_lock+0x10/0x40") }
+    for depth in 0..30 { lines.push(" call_{depth}_{id % 40}+0x10/0x40") }
+  }
+
+  for id in 1..=thread_count {
+    lines.push("{if id > 1 { "2 locks" } else { "1 lock" }} held by worker/{id}:")
+    lines.push(" #0: {id} (lock)\{+.+.}")
+    if id > 1 { lines.push(" #1: {id - 1} (lock)\{+.+.}") }
+  }
+
+  lines.map(line => "<6>[  312.100006][ T4410] {line}\n").join("")
+}
+
 // Plays the program's output on `screen`, which is a terminal emulator, until that shows `text`.
 fn wait_for(terminal: net.Conn, edit screen: tui.Pane, text: Str) {
   while not screen.frame(0).text().contains(text) {
@@ -32,8 +51,8 @@ fn wait_for(terminal: net.Conn, edit screen: tui.Pane, text: Str) {
   }
 }
 
-fn main() {
-  program = settings.program("PROGRAM") else panic("PROGRAM isn't set")
+// Each step is some keys, and what the screen shows after them.
+fn play(command: exec.Command, steps: [(Str, Str)]) {
   options = exec.Start {
     input: :terminal,
     output: :terminal,
@@ -42,20 +61,9 @@ fn main() {
     input_permit: exec.any_input(),
   }
 
-  io.save("first.txt", long_chain("spin"))
-  io.save("second.txt", long_chain("sleep"))
-  :started(child) =
-    exec.start("{program} first.txt second.txt", options) else panic("it didn't start")
+  :started(child) = exec.start(command, options) else panic("it didn't start")
   terminal = Exec.stream(child, :input) else panic("it has no terminal")
   var screen = tui.Pane.new(80, 24, 0)
-  steps = [
-    ("", "Thread 1 worker, with 1999 waiting behind it"),
-    ("2mm\r", "Thread 2000 worker, with 0 waiting behind it"),
-    ("\x1b[F", "call 1 is now sleep"),                             // End
-    ("\x1b[H\r", "Thread 1999 worker, with 1 waiting behind it"),  // Home, Enter
-    ("]", "second.txt"),
-    ("3/sleep\r", "Group in sleep"),
-  ]
   for (keys, expected) in steps {
     terminal.add(keys.bytes)
     wait_for(terminal, edit screen, expected)
@@ -66,4 +74,28 @@ fn main() {
   // Read to the end, since it can't end while the terminal's buffer is full.
   while tasks.limit_waits(60s, () => terminal.next()) is not none {}
   if not exec.wait_for_end(child) is :exited(0) { panic("it didn't end cleanly") }
+}
+
+fn main() {
+  program = settings.program("PROGRAM") else panic("PROGRAM isn't set")
+  io.save("first.txt", long_chain("spin"))
+  io.save("second.txt", long_chain("sleep"))
+  play("{program} first.txt second.txt", [
+    ("", "Thread 1 worker, with 1999 waiting behind it"),
+    ("2mm\r", "Thread 2000 worker, with 0 waiting behind it"),
+    ("\x1b[F", "call 1 is now sleep"),                             // End
+    ("\x1b[H\r", "Thread 1999 worker, with 1 waiting behind it"),  // Home, Enter
+    ("]", "second.txt"),
+    ("3/sleep\r", "Group in sleep"),
+  ])
+
+  io.save("k.log", logged_chain("spin") + logged_chain("sleep"))
+  play("{program} k.log", [
+    ("", "Thread 1 worker, with 1999 waiting behind it"),
+    ("2mm\r", "Thread 2000 worker, with 0 waiting behind it"),
+    ("\x1b[F", "call 1 is now sleep+0x10/0x40"),
+    ("4", "[4 Unread (4000)]"),
+    ("\x1b[F", "Workqueue: job2000"),
+    ("]", "k.log:74002"),
+  ])
 }
