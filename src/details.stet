@@ -216,8 +216,14 @@ fn dump_rows(reports: [Report], at: Size, id: ThreadId) -> List<Row> {
     + changes.in_dump(reports, at, id).map(change => rows.change_row(change))
 }
 
-// The holders come first, and then the waiters.
+// The holders come first, then the waiters, and then the threads that are unsure of it.
 pub spec fn is_lock_page(shown: [Row], dump: Dump, lock: Lock) -> Bool {
+  any end in 1..=shown.size {
+    has_holders_and_waiters(shown[..end], dump, lock) and has_unsure(shown[end..], dump, lock)
+  }
+}
+
+spec fn has_holders_and_waiters(shown: [Row], dump: Dump, lock: Lock) -> Bool {
   any end in 1..=shown.size {
     (every id: ThreadId { has_link(shown[..end], :thread(id)) == dump.holds(id, lock) })
       and (every id: ThreadId { has_link(shown[end..], :thread(id)) == dump.wants(id, lock) })
@@ -225,6 +231,11 @@ pub spec fn is_lock_page(shown: [Row], dump: Dump, lock: Lock) -> Bool {
       and (end == shown.size or shown[end].label == "wanted by")
       and (shown[0].tone == :unknown) == every id: ThreadId { not dump.holds(id, lock) }
   }
+}
+
+spec fn has_unsure(shown: [Row], dump: Dump, lock: Lock) -> Bool {
+  (every id: ThreadId { has_link(shown, :thread(id)) == dump.is_unsure(id, lock) })
+    and (shown.size == 0 or shown[0].label == "unsure")
 }
 
 pub fn lock_page(report: Report, lock: Lock) -> List<Row> {
@@ -240,7 +251,11 @@ pub fn lock_page(report: Report, lock: Lock) -> List<Row> {
   unsure = section("unsure", thread_rows(report, report.locks.unsure_of(lock)))
   prove (held_by + wanted_by)[..held_by.size] == held_by
   prove (held_by + wanted_by)[held_by.size..] == wanted_by
-  held_by + wanted_by + unsure
+  known = held_by + wanted_by
+  prove has_holders_and_waiters(known, report.locks.dump, lock)
+  prove (known + unsure)[..known.size] == known
+  prove (known + unsure)[known.size..] == unsure
+  known + unsure
 }
 
 // It opens every thread that has the stack, and no other.

@@ -41,6 +41,10 @@ pub spec fn Dump.wants(self, id: ThreadId, lock: Lock) -> Bool {
   @threads.get(id) is some(thread) and thread.wants.has(lock)
 }
 
+pub spec fn Dump.is_unsure(self, id: ThreadId, lock: Lock) -> Bool {
+  @threads.get(id) is some(thread) and thread.unsure == lock
+}
+
 pub spec fn Dump.waits_for(self, waiter: ThreadId, holder: ThreadId) -> Bool {
   any lock: Lock { @wants(waiter, lock) and @holds(holder, lock) }
 }

@@ -44,6 +44,7 @@ pub spec fn is_as_written(id: ThreadId, thread: Thread, lines: [List<u8>], at: I
     and are_calls(thread.calls, listed(lines, at, "at"))
     and are_locks(thread.holds, listed(lines, at, "holds"))
     and are_locks(thread.wants, listed(lines, at, "wants"))
+    and thread.unsure is none
 }
 
 spec fn has_number(id: ThreadId, headings: [List<u8>]) -> Bool {
@@ -77,7 +78,8 @@ pub spec fn are_all_known(lines: [List<u8>]) -> Bool {
 pub spec fn has_clean_names(thread: Thread) -> Bool {
   (every call in thread.calls { is_clean(call.function) and is_clean(call.offset) })
     and (every lock in thread.holds { is_clean(lock) })
-    and every lock in thread.wants { is_clean(lock) }
+    and (every lock in thread.wants { is_clean(lock) })
+    and if thread.unsure is some(lock) { is_clean(lock) }
 }
 
 pub spec fn is_clean(name: Str) -> Bool {
@@ -120,11 +122,13 @@ spec fn is_new(id: ThreadId, thread: Thread, line: [u8]) -> Bool {
     and thread.calls.size == 0
     and thread.holds.size == 0
     and thread.wants.size == 0
+    and thread.unsure is none
 }
 
 spec fn is_extended(before: Thread, after: Thread, line: [u8]) -> Bool {
   keyword = keyword_of(line)
   (keyword == "at" or keyword == "holds" or keyword == "wants")
+    and after.unsure == before.unsure
     and (if keyword == "at" {
       adds_call(before.calls, after.calls, rest_of(line))
     } else {

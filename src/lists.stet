@@ -7,6 +7,7 @@ import ./groups { Groups }
 import ./ranking { Rank }
 import ./report { Report }
 import ./rows { Row }
+import ./sections { Unread }
 
 // There's a row for each of these findings, in order, with its count.
 pub spec fn are_causes(shown: [Row], findings: [Finding]) -> Bool {
@@ -89,6 +90,15 @@ pub fn group_list(report: Report, chosen: Set<ThreadId>) -> List<Row> {
   })
 }
 
+// There's a row for each of these lines, in order, with its number and its text. It opens nothing.
+pub spec fn are_unread(shown: [Row], lines: [Unread]) -> Bool {
+  shown.size == lines.size and every at, line in lines {
+    shown[at].counts(line.number) and shown[at].subject == line.text and shown[at].link is none
+  }
+}
+
 pub fn unread_list(report: Report) -> List<Row> {
+  claim are_unread(result, report.unread_lines())
+
   report.unread_lines().map(line => Row { label: "{line.number}", subject: line.text })
 }

@@ -70,6 +70,8 @@ pub fn Locks.waiters_for(self, lock: Lock) -> Set<ThreadId> {
 }
 
 pub fn Locks.unsure_of(self, lock: Lock) -> Set<ThreadId> {
+  claim every id: ThreadId { result.has(id) == @dump.is_unsure(id, lock) }
+
   Set.of(@dump.threads.keys().filter(id => @dump.threads[id].unsure == lock))
 }
 

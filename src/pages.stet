@@ -25,6 +25,7 @@ spec fn is_list(shown: [Row], report: Report, page: Page, chosen: Set<ThreadId>)
     )
     :threads => lists.are_ranks(shown, report.ranks.filter(rank => chosen.has(rank.id)))
     :groups => lists.are_groups(shown, report.groups, chosen)
+    :unread => lists.are_unread(shown, report.unread_lines())
     else => true
   }
 }
@@ -40,7 +41,9 @@ spec fn is_detail(shown: [Row], report: Report, page: Page) -> Bool {
     } else {
       shown.size == 0
     }
-    :lock(lock) => if any id: ThreadId { dump.holds(id, lock) or dump.wants(id, lock) } {
+    :lock(lock) => if any id: ThreadId {
+      dump.holds(id, lock) or dump.wants(id, lock) or dump.is_unsure(id, lock)
+    } {
       details.is_lock_page(shown, dump, lock)
     } else {
       shown.size == 0

@@ -23,7 +23,7 @@ pub type Report {
   claim causes.have_right_counts(@findings, @locks)
 
 pub fn Report.new(name: Str, take dump: Dump, take unread: Frozen<List<Unread>>? = none) -> Report {
-  claim identical(result.locks.dump, dump) and result.name == name
+  claim identical(result.locks.dump, dump) and result.name == name and result.unread == unread
 
   locks = Locks(dump)
   Report {
