@@ -1,6 +1,7 @@
 // Gathers a log's lines under their task lines and lock headings, and lists those that are left.
 import ./dump { Call, Lock, ThreadId }
 import ./messages { Line, Message }
+import ./usage
 
 // A task line or a lock heading, with what's under it. Lines are numbered from 1.
 pub data Section {
@@ -17,13 +18,22 @@ pub type Body = stack(Trace) | locks(Listing)
 pub data Trace { seen: Int = 0, calls: List<Call> = [] }
 
 // `count` is how many locks the heading announced, which may be more than could be read.
-pub data Listing { count: Int, locks: List<Lock> = [] }
+pub data Listing { count: Int, locks: List<Lock> = [] } where locks.size <= count
 
 pub data Unread { number: Int, text: Text }
 
 pub fn gather(lines: [Line]) -> (List<Section>, List<Unread>) {
+  // Each line that isn't blank is either used or listed, and never both. What's used is kept.
+  claim usage.are_unread(result.1, lines, lines.size)
+  claim usage.are_sections(result.0, lines, lines.size)
+
   var sections = List<Section>(), unread = List<Unread>(), follows_show = false
   for at, line in lines {
+    invariant usage.are_unread(unread, lines, at)
+    invariant usage.are_sections(sections, lines, at)
+    invariant follows_show == usage.follows_show(lines, at)
+    invariant usage.is_current(sections, lines, at)
+
     number = at + 1
     match line.message {
       :blank => {}
