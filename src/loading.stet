@@ -7,6 +7,15 @@ import ./sections
 
 // Returns a report for each dump in the file, and none if it has no threads.
 pub fn reports_in(name: Str, contents: [u8]) -> List<Report> {
+  claim if succeeds { have_clean_names(result) }
+
+  // No line makes a log be refused.
+  claim if any line in messages.read_lines(contents) {
+    line.message is :task(_, _) | :heading(_, _, _)
+  } {
+    succeeds
+  }
+
   // The program's own format refuses a task line or a lock heading, so what it accepts is no log.
   dump = parse.read_dump(contents) catch bad {
     reports = reports_in_log(name, contents)
@@ -18,7 +27,20 @@ pub fn reports_in(name: Str, contents: [u8]) -> List<Report> {
 }
 
 fn reports_in_log(name: Str, contents: [u8]) -> List<Report> {
+  claim have_clean_names(result)
+
+  // Each of its dumps is shown as it was read, with the unread lines of the whole file.
+  spec gathered = sections.gather(messages.read_lines(contents))
+  spec dumps = logs.dumps_of(gathered.0)
+  claim result.size == dumps.size and every at, report in result {
+    identical(report.locks.dump, dumps[at].dump) and report.unread_lines() == gathered.1
+  }
+
   (found, unread) = sections.gather(messages.read_lines(contents))
   shared_unread = Frozen.of(unread)
   logs.dumps_of(found).map(logged => Report("{name}:{logged.number}", logged.dump, shared_unread))
+}
+
+spec fn have_clean_names(reports: [Report]) -> Bool {
+  every report in reports { logs.has_clean_names(report.locks.dump) }
 }

@@ -1,5 +1,6 @@
 // Makes dumps of the sections of a kernel's log.
 import ./dump { Call, Dump, Lock, Thread, ThreadId }
+import ./format
 import ./sections { Listing, Section }
 
 // `number` is that of the dump's first task line or lock heading.
@@ -11,6 +12,9 @@ const waiting_words = ["mutex_lock", "mutex_slowlock", "down_read", "down_write"
 
 pub fn dumps_of(found: [Section]) -> List<Logged> {
   claim are_dumps(result, runs_of(found))
+  claim if sections.have_clean_names(found) {
+    every logged in result { has_clean_names(logged.dump) }
+  }
 
   // The harm: a thread is blamed for a lock because it's waiting for it, or may be.
   claim every logged in result {
@@ -27,6 +31,10 @@ pub fn dumps_of(found: [Section]) -> List<Logged> {
   var dumps = List<Logged>(), listed = Set<ThreadId>()
   for at, section in found {
     invariant are_dumps(dumps, runs_of(found[..at]))
+    invariant if sections.have_clean_names(found) {
+      every logged in dumps { has_clean_names(logged.dump) }
+    }
+
     invariant every id: ThreadId {
       listed.has(id) == (runs_of(found[..at]).last() is some(run) and has_heading(run, id))
     }
@@ -70,6 +78,7 @@ fn begins_dump(section: Section, current: Dump, listed: Set<ThreadId>) -> Bool {
 // A dump's stacks all come before its locks, so a thread's is known by the time that it's needed.
 fn add_section(edit dump: Dump, section: Section) {
   claim is_added(old dump, dump, section)
+  claim if has_clean_names(old dump) and section.has_clean_names() { has_clean_names(dump) }
 
   edit thread = dump.threads.get_or_insert(section.id, Thread { name: section.name })
   match section.body {
@@ -82,6 +91,10 @@ fn add_section(edit dump: Dump, section: Section) {
 fn add_locks(edit thread: Thread, listing: Listing) {
   claim thread.calls == old thread.calls
   claim if has_no_locks(old thread) { has_locks(thread, listing) }
+  claim if format.has_clean_names(old thread)
+      and every lock in listing.locks { format.is_clean(lock) } {
+    format.has_clean_names(thread)
+  }
 
   for turn, lock in listing.locks {
     invariant thread.calls == old thread.calls
@@ -108,6 +121,10 @@ fn is_waiting(calls: [Call]) -> Bool {
 }
 
 // The claims are stated in the terms below, which share no code with the above.
+
+pub spec fn has_clean_names(dump: Dump) -> Bool {
+  every _, thread in dump.threads { format.has_clean_names(thread) }
+}
 
 // Returns the sections of each dump.
 spec fn runs_of(found: [Section]) -> List<List<Section>> {

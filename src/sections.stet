@@ -1,5 +1,6 @@
 // Gathers a log's lines under their task lines and lock headings, and lists those that are left.
 import ./dump { Call, Lock, ThreadId }
+import ./format { is_clean }
 import ./messages { Line, Message }
 import ./usage
 
@@ -22,10 +23,22 @@ pub data Listing { count: Int, locks: List<Lock> = [] } where locks.size <= coun
 
 pub data Unread { number: Int, text: Text }
 
+pub spec fn Section.has_clean_names(self) -> Bool {
+  match @body {
+    :stack(trace) => every call in trace.calls { is_clean(call.function) and is_clean(call.offset) }
+    :locks(listing) => every lock in listing.locks { is_clean(lock) }
+  }
+}
+
+pub spec fn have_clean_names(found: [Section]) -> Bool {
+  every section in found { section.has_clean_names() }
+}
+
 pub fn gather(lines: [Line]) -> (List<Section>, List<Unread>) {
   // Each line that isn't blank is either used or listed, and never both. What's used is kept.
   claim usage.are_unread(result.1, lines, lines.size)
   claim usage.are_sections(result.0, lines, lines.size)
+  claim if messages.have_clean_names(lines) { have_clean_names(result.0) }
 
   var sections = List<Section>(), unread = List<Unread>(), follows_show = false
   for at, line in lines {
@@ -33,6 +46,7 @@ pub fn gather(lines: [Line]) -> (List<Section>, List<Unread>) {
     invariant usage.are_sections(sections, lines, at)
     invariant follows_show == usage.follows_show(lines, at)
     invariant usage.is_current(sections, lines, at)
+    invariant if messages.have_clean_names(lines) { have_clean_names(sections) }
 
     number = at + 1
     match line.message {
