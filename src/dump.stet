@@ -90,3 +90,14 @@ pub spec fn Dump.is_ahead(self, id: ThreadId, starts: [ThreadId]) -> Bool {
 pub spec fn Dump.is_unknown(self, lock: Lock) -> Bool {
   (any id: ThreadId { @wants(id, lock) }) and every id: ThreadId { not @holds(id, lock) }
 }
+
+// The dumps differ at most in their unsure locks, which the program's own format can't record.
+pub spec fn Dump.agrees_with(self, other: Dump) -> Bool {
+  every id: ThreadId {
+    match (@threads.get(id), other.threads.get(id)) {
+      (some(a), some(b)) => b == Thread { ..a, unsure: b.unsure }
+      (none, none) => true
+      else => false
+    }
+  }
+}

@@ -30,3 +30,8 @@ pub fn group_by_stack(dump: Dump) -> Groups {
 
   groups
 }
+
+pub proof fn unsure_locks_change_no_group(logged: Dump, own: Dump, groups: Groups) {
+  require logged.agrees_with(own)
+  claim are_right(groups, logged) == are_right(groups, own)
+}
