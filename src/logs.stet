@@ -39,6 +39,7 @@ pub fn dumps_of(found: [Section]) -> List<Logged> {
       listed.has(id) == (runs_of(found[..at]).last() is some(run) and has_heading(run, id))
     }
 
+    // The section joins `run`, which is empty for a new dump. The first `kept` dumps are finished.
     spec runs = runs_of(found[..at])
     spec before = dumps
     spec is_new = not (runs.last() is some(last) and continues(last, section))
@@ -97,7 +98,6 @@ fn add_locks(edit thread: Thread, listing: Listing) {
   }
 
   for turn, lock in listing.locks {
-    invariant thread.calls == old thread.calls
     invariant if has_no_locks(old thread) {
       has_locks(thread, Listing { count: listing.count, locks: listing.locks[..turn] })
     }
@@ -230,16 +230,4 @@ proof fn one_more_section(before: Dump, after: Dump, run: [Section], section: Se
   require is_dump_of(before, run), is_added(before, after, section)
   require run.size == 0 or continues(run, section)
   claim is_dump_of(after, run + [section])
-
-  prove every id: ThreadId {
-    has_task(run + [section], id)
-      == (has_task(run, id) or (id == section.id and section.body is :stack(_)))
-  }
-
-  prove every id: ThreadId {
-    has_heading(run + [section], id)
-      == (has_heading(run, id) or (id == section.id and section.body is :locks(_)))
-  }
-
-  prove not has_heading(run, section.id)
 }

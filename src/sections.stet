@@ -62,6 +62,7 @@ pub fn gather(lines: [Line]) -> (List<Section>, List<Unread>) {
       }
       :call_trace | :call(_) | :lock(_, _) | :other => {
         is_used = not sections.is_empty() and sections[sections.size - 1].body.add(line.message)
+        prove is_used == usage.is_used(lines, at)
         if not is_used { unread.push(Unread { number, text: line.text.utf8_lossy() }) }
       }
     }

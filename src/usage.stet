@@ -38,7 +38,7 @@ pub spec fn follows_show(lines: [Line], end: Int) -> Bool {
   not is_head(line) and (line.message == :show or follows_show(lines, end - 1))
 }
 
-spec fn is_used(lines: [Line], at: Int) -> Bool {
+pub spec fn is_used(lines: [Line], at: Int) -> Bool {
   line = lines.get(at) else return false
   head = lines.get(last_head(lines, at))?.message
   match line.message {
