@@ -1,11 +1,11 @@
 # Notes
 
 ## Open questions about the spec
-1. A line that's unread for bad UTF-8 or a carriage return isn't taken for a task line or a lock
-   heading at all. So a file whose only ones are damaged like that has no dump to show, isn't a log,
-   and is refused as before. Should it open on its unread lines instead?
-2. A lock heading ends the search for a task's `Call trace:`, as the next task line does. Otherwise
-   a running task, which has none, would get the stack of some later warning. Is that what's meant?
+1. A thread in state `S` can hold a lock that others wait for, or wait for one itself. It's idle by
+   the ticket's rule, so the list of threads leaves it out even if it would rank first. The causes
+   and the chains still show it. Should the lists keep such a thread?
+2. A group can have both idle threads and others. While the idle are left out, `m` keeps it only if
+   one of the others matches, so that it agrees with the list of threads. Is that what's meant?
 
 ## Rules that must always hold
 1. I'm told of a deadlock only when the recorded waits form a closed loop, and every thread that's
@@ -24,6 +24,9 @@
 12. Wanting a lock, or being unsure of it, never makes a thread its holder.
 13. A log gives the same groups, counts, causes and marks as its threads would in the program's own
     format.
+14. A thread is taken for idle only by its own task line, in the dump that I'm looking at.
+15. With the idle threads brought back, every list has just the rows that it would have if no thread
+    were idle.
 
 ## Other rules
 - A lock can have several holders, as a read lock does, and a waiter waits for all of them. A thread
@@ -62,13 +65,15 @@
   threads' names and comments aren't checked for them.
 - No line makes a log be refused. One that would be, for its UTF-8, a carriage return or an unseen
   edge, is unread and has no other effect. So is one with a number that's too large for 63 bits.
+- A file whose only task lines and lock headings are unread like that isn't a log, and is refused.
 - In a log's prefix, tabs count as spaces, a group ends at its first `]`, and bad UTF-8 is ignored.
   A carriage return there still makes the line unread. A byte-order mark, and white space at the end
   of a line, are ignored.
 - A task's name runs to the last ` state:` that has a ` pid:` after it, and a heading's to its last
   `/`. If a thread has both, it gets the task line's name. A lock's class ends at the first `){`.
 - A `Call trace:` line has nothing else on it. Only a task's first is used. A later one ends the
-  stack and is unread. A task with no calls under it has no stack.
+  stack and is unread. A task with no calls under it has no stack. A lock heading ends the search
+  for a task's `Call trace:`, as the next task line does.
 - A line that starts `sysrq: Show` ends neither a stack nor a list of locks.
 - If a list of locks stops before number N−1, all that were read are held, and none is wanted.
 - A thread's page has an unsure lock after those that it holds, and the lock's page ends with such
@@ -76,4 +81,11 @@
 - The list of unread lines is that of the current dump's whole file, and is empty for a file in the
   program's own format. Its rows open nothing, no filter hides them, and a long one wraps.
 - With a log loaded and `m` on, the words for the filters get a line of their own if they don't fit
-  beside the four tabs.
+  beside the four tabs. They always do while the count of idle threads is there.
+- A task's state is the word after the `state:` that ends its name, even if spaces come between.
+  Only `S` and `I` are idle, so `s` and `SI` aren't. Another state doesn't mean that a thread moved.
+- Only the lists of threads and of groups leave out the idle threads. The causes, the other pages
+  and every count and mark include them. A group that has any other thread keeps its row, with its
+  whole size.
+- `N idle left out` is on every page, and counts all of the dump's idle threads under any filter.
+  With no filter, a list that they leave empty says that every thread is idle.
