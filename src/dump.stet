@@ -16,7 +16,8 @@ pub data Thread {
   calls: List<Call> = [],  // The innermost call comes first.
   holds: Set<Lock> = Set(),
   wants: Set<Lock> = Set(),
-  unsure: Lock? = none,  // A lock that it may hold or may be waiting for. It counts as neither.
+  unsure: Lock? = none,   // A lock that it may hold or may be waiting for. It counts as neither.
+  is_idle: Bool = false,  // Its task line in a log has the state S or I.
 }
 
 // The functions of a thread's calls, without their offsets.

@@ -8,7 +8,7 @@ import ./rows { Page }
 import ./shorthand
 
 type Entry =
-  | task(Int)
+  | task(Int, Text)  // the thread, and then its state
   | call_trace
   | call(Text)
   | heading(Int, Int)  // the count, and then the thread
@@ -18,11 +18,12 @@ type Entry =
   | blank
 
 const functions = ["f", "g", "__mutex_lock", "down_read"]
+const states = ["D", "R", "S", "I", "SI"]
 const prefixes = ["", "<6>", "[ 1.5] ", "<4>[ 1.5][ T1] "]
 
 fn spell(entry: Entry) -> Text {
   shorthand.expand(match entry {
-    :task(id) => "T({id})"
+    :task(id, state) => "T({id},{state})"
     :call_trace => "CT"
     :call(function) => "C({function})"
     :heading(count, id) => "H({count},{id})"
@@ -35,11 +36,11 @@ fn spell(entry: Entry) -> Text {
 
 // Lines at random would seldom make a wait, so this writes whole dumps and then damages them.
 fn random_log(edit rng: random.Rng) -> List<Entry> {
-  var log: List<Entry> = [:task(1)]
+  var log: List<Entry> = [:task(1, "D")]
   for _ in 0..=rng.below(3) {
     for id in 1..=4 {
       if rng.below(5) == 0 { continue }
-      log.extend([:task(id), :call_trace])
+      log.extend([:task(id, states[rng.below(5)]), :call_trace])
       for _ in 0..rng.below(3) { log.push(:call(functions[rng.below(4)])) }
     }
 
@@ -58,7 +59,7 @@ fn random_log(edit rng: random.Rng) -> List<Entry> {
   log
 }
 
-fn is_head(entry: Entry) -> Bool { entry is :task(_) | :heading(_, _) }
+fn is_head(entry: Entry) -> Bool { entry is :task(_, _) | :heading(_, _) }
 
 fn model_starts(log: [Entry]) -> List<Int> {
   var starts = List<Int>()
@@ -67,7 +68,10 @@ fn model_starts(log: [Entry]) -> List<Int> {
     so_far = log[(starts.last() else at)..at]
     is_new = match entry {
       :heading(_, id) => so_far.any(earlier => earlier is :heading(_, other) and other == id)
-      else => so_far.any(earlier => earlier == entry or earlier is :heading(_, _) | :show)
+      :task(id, _) => so_far.any(earlier => {
+        (earlier is :task(other, _) and other == id) or earlier is :heading(_, _) | :show
+      })
+      else => false
     }
 
     if starts.is_empty() or is_new { starts.push(at) }
@@ -112,7 +116,7 @@ fn model_dump(log: [Entry]) -> Text {
   var threads = Map<Int, Text>()
   for head, entry in log {
     id = match entry {
-      :task(number) | :heading(_, number) => number
+      :task(number, _) | :heading(_, number) => number
       else => continue
     }
 
@@ -138,6 +142,10 @@ fn model_dump(log: [Entry]) -> Text {
   threads.values().join("")
 }
 
+fn model_idle(log: [Entry]) -> Set<Int> {
+  Set.of(log.filter_map(entry => if entry is :task(id, "S" | "I") { id } else { none }))
+}
+
 // Returns each row of a list, as its count, its words and its mark.
 fn listed(freeze: Freeze, at: Size, page: Page) -> List<Text> {
   pages.sheet_for(freeze, at, page, Filter {}).rows
@@ -153,19 +161,20 @@ test "a log gives what its threads would in the program's own format" (seed: u64
   starts = model_starts(log)
   expect freeze.reports.map(report => report.name) == starts.map(at => "k.log:{at + 1}")
 
-  files = List.filled_by(starts.size, at => {
-    model_dump(log[starts[at]..(starts.get(at + 1) else log.size)])
-  })
-
+  parts =
+    List.filled_by(starts.size, at => copy log[starts[at]..(starts.get(at + 1) else log.size)])
+  files = parts.map(part => model_dump(part))
   own = Freeze(files.flat_map(file => reports_in("own.txt", file)))
   for at, report in freeze.reports {
     expect report.unread_lines().map(line => (line.number, line.text)) == model_unread(log)
 
-    var threads = copy report.locks.dump.threads, unsure = List<Text>()
+    var threads = copy report.locks.dump.threads, unsure = List<Text>(), idle = Set<Int>()
     for id in threads.keys() {
       if threads[id].unsure.take() is some(lock) { unsure.push("# {id} is unsure of {lock}") }
+      if replace(edit threads[id].is_idle, false) { idle.add(id) }
     }
 
+    expect idle == model_idle(parts[at])
     expect threads == own.reports[at].locks.dump.threads
     expect unsure == files[at].lines().filter(line => line.starts_with("#")).map(line => "{line}")
     for page in [Page.causes, Page.threads, Page.groups] {

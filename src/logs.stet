@@ -83,7 +83,10 @@ fn add_section(edit dump: Dump, section: Section) {
 
   edit thread = dump.threads.get_or_insert(section.id, Thread { name: section.name })
   match section.body {
-    :stack(trace) => thread.calls = trace.calls
+    :stack(trace) => {
+      thread.calls = trace.calls
+      thread.is_idle = trace.is_idle
+    }
     :locks(listing) => add_locks(edit thread, listing)
   }
 }

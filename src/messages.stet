@@ -6,7 +6,7 @@ import ./parse
 
 pub type Message =
   | blank
-  | task(ThreadId, Text)
+  | task(ThreadId, Text, Bool)  // with whether its state is an idle one
   | call_trace
   | call(Call)
   | heading(ThreadId, Text, Int)  // with the number of locks that it announces
@@ -73,15 +73,17 @@ fn read_message(text: [u8]) -> Message {
   read_lock(text) else read_call(text) else :other
 }
 
-// Reads `task:NAME state:… pid:NUMBER …`. A thread chooses its own name, which could imitate the
-// fields, so they're found from the end.
+// Reads `task:NAME state:STATE … pid:NUMBER …`. A thread chooses its own name, which could imitate
+// the fields, so they're found from the end.
 fn read_task(text: [u8]) -> Message? {
   rest = try text.strip_prefix("task:")
   (name, some(_)) = rest.cut_last_bytes(" pid:").0.cut_last_bytes(" state:") else return none
   fields = rest[name.size..]
   if fields.utf8() is none { return none }
   padded = try fields.cut_bytes(" pid:").1
-  :task(try read_id(parse.first_word(padded.trim_start()).0), name.trim().utf8_lossy())
+  id = try read_id(parse.first_word(padded.trim_start()).0)
+  (state, _) = parse.first_word((try fields.strip_prefix(" state:")).trim_start())
+  :task(id, name.trim().utf8_lossy(), state == "S" or state == "I")
 }
 
 // Reads `N locks held by NAME/NUMBER:`.

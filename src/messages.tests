@@ -31,7 +31,22 @@ test "a task line gives a number and a name, however they're padded" {
     "state:D pid:231 ppid:2 flags:0x8 binder: pid:9 state:up",
   )
   name = each("irq/302-touch", "Jit thread pool", "a state:b pid:3", "f+0x1/0x2", "[a]", "")
-  expect meaning("task:{name}{each(" ", "    ")}{fields}") == :task(231, name)
+  expect meaning("task:{name}{each(" ", "    ")}{fields}") == :task(231, name, false)
+}
+
+test "a task is idle if its state is just S or I" {
+  fields = each(" stack:0 pid:7", "\tstack:0 pid:7", " pid:7 state:D")
+  start = "task:a state:{each("", " ")}"
+  expect meaning(start + each("S", "I") + fields) == :task(7, "a", true)
+  expect meaning(start + each("R", "D", "T", "s", "i", "SI", "S+", "") + fields)
+    == :task(7, "a", false)
+}
+
+test "only the state that ends a task's name counts" {
+  expect meaning("task:a state:S state:D stack:0 pid:6") == :task(6, "a state:S", false)
+  expect meaning("task:a state:S pid:3 state:D pid:6") == :task(6, "a state:S pid:3", false)
+  expect meaning("task:a state:D pid:6 state:S") == :task(6, "a", false)
+  expect meaning("task:b state:D state:I stack:    0 pid:    9") == :task(9, "b state:D", true)
 }
 
 test "a task line needs a state and then its own number" {
@@ -135,7 +150,7 @@ test "bad UTF-8 or an inner carriage return makes a line mean nothing" {
 
 test "a thread's name and a prefix may have bad UTF-8, but no carriage return" {
   (line, message) = each(
-    ("task:a_b state:D pid:7", Message.task(7, "a\u{fffd}b")),
+    ("task:a_b state:D pid:7", Message.task(7, "a\u{fffd}b", false)),
     ("1 lock held by a_b/7:", Message.heading(7, "a\u{fffd}b", 1)),
     ("[1_2] Call trace:", Message.call_trace),
   )

@@ -15,8 +15,9 @@ pub data Section {
 
 pub type Body = stack(Trace) | locks(Listing)
 
-// `seen` counts the `Call trace:` lines so far. The first begins the stack, and the second ends it.
-pub data Trace { seen: Int = 0, calls: List<Call> = [] }
+// `is_idle` is what the task line says. `seen` counts the `Call trace:` lines so far. The first
+// begins the stack, and the second ends it.
+pub data Trace { is_idle: Bool, seen: Int = 0, calls: List<Call> = [] }
 
 // `count` is how many locks the heading announced, which may be more than could be read.
 pub data Listing { count: Int, locks: List<Lock> = [] } where locks.size <= count
@@ -52,8 +53,8 @@ pub fn gather(lines: [Line]) -> (List<Section>, List<Unread>) {
     match line.message {
       :blank => {}
       :show => follows_show = true
-      :task(id, name) => {
-        sections.push(Section { number, id, name, follows_show, body: :stack(Trace {}) })
+      :task(id, name, is_idle) => {
+        sections.push(Section { number, id, name, follows_show, body: :stack(Trace { is_idle }) })
         follows_show = false
       }
       :heading(id, name, count) => {

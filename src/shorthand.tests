@@ -1,5 +1,6 @@
 // Writes logs for tests. A semicolon ends each line, and these stand for one line each:
-//   T(7)       a task line for thread 7, whose name is t7
+//   T(7,S)     a task line for thread 7, whose name is t7 and whose state is S
+//   T(7)       the same, with the state D
 //   CT         `Call trace:`
 //   C(f)       a call of f
 //   H(2,7)     a heading for the 2 locks of thread 7
@@ -13,7 +14,8 @@ fn expand_line(line: Str) -> Text {
   if line == "CT" { return "Call trace:" }
   (letter, some(rest)) = line.cut('(') else return line
   match (letter, rest.trim_suffix(")").split(',').list()) {
-    ("T", [id]) => "task:t{id} state:D stack:0 pid:{id} ppid:2 flags:0x0"
+    ("T", [id]) => expand_line("T({id},D)")
+    ("T", [id, state]) => "task:t{id} state:{state} stack:0 pid:{id} ppid:2 flags:0x0"
     ("C", [function]) => " {function}+0x10/0x40"
     ("H", [count, id]) =>
       "{count} {if count == "1" { "lock" } else { "locks" }} held by t{id}/{id}:"

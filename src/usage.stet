@@ -4,7 +4,7 @@ import ./dump { Call, Lock }
 import ./messages { Line }
 import ./sections { Section, Unread }
 
-spec fn is_head(line: Line) -> Bool { line.message is :task(_, _) | :heading(_, _, _) }
+spec fn is_head(line: Line) -> Bool { line.message is :task(_, _, _) | :heading(_, _, _) }
 
 // Returns the position of the last task line or lock heading, or -1 if there's none.
 spec fn last_head(lines: [Line], end: Int) -> Int {
@@ -42,9 +42,9 @@ pub spec fn is_used(lines: [Line], at: Int) -> Bool {
   line = lines.get(at) else return false
   head = lines.get(last_head(lines, at))?.message
   match line.message {
-    :task(_, _) | :heading(_, _, _) | :show => true
-    :call_trace => head is some(:task(_, _)) and count_traces(lines, at) == 0
-    :call(_) => head is some(:task(_, _)) and count_traces(lines, at) == 1
+    :task(_, _, _) | :heading(_, _, _) | :show => true
+    :call_trace => head is some(:task(_, _, _)) and count_traces(lines, at) == 0
+    :call(_) => head is some(:task(_, _, _)) and count_traces(lines, at) == 1
     :lock(turn, _) =>
       head is some(:heading(_, _, count)) and turn == next_turn(lines, at) and turn < count
     :blank | :other => false
@@ -75,7 +75,7 @@ spec fn is_section(section: Section, lines: [Line], end: Int) -> Bool {
   head = section.number - 1
   line = lines.get(head) else return false
   section.follows_show == follows_show(lines, head) and match section.body {
-    :stack(trace) => line.message == :task(section.id, section.name)
+    :stack(trace) => line.message == :task(section.id, section.name, trace.is_idle)
       and trace.calls == calls_under(lines, head, end)
     :locks(listing) => line.message == :heading(section.id, section.name, listing.count)
       and listing.locks == locks_under(lines, head, end)
