@@ -89,3 +89,4 @@
   whole size.
 - `N idle left out` is on every page, and counts all of the dump's idle threads under any filter.
   With no filter, a list that they leave empty says that every thread is idle.
+- If `i` is offered, the line of keys says that Esc will "clear" a filter, and not "show all".

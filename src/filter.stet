@@ -7,13 +7,14 @@ import ./report { Report }
 import ./unseen
 
 // `function` is any part of a function's name, in either case. If it's empty, every stack matches.
-pub data Filter { function: Text = "", motion: Motion? = none }
+pub data Filter { function: Text = "", motion: Motion? = none, shows_idle: Bool = false }
 
 // A name that's pasted often comes with characters around it that can't be seen.
 pub fn Filter.trimmed(self) -> Str { unseen.trim(@function) }
 
 pub fn Filter.has_function(self) -> Bool { not @trimmed().is_empty() }
 
+// Leaving out the idle threads doesn't count, since the screen has other words for that.
 pub fn Filter.is_on(self) -> Bool { @has_function() or @motion is not none }
 
 pub fn Filter.with_next_motion(self) -> Filter {
@@ -55,6 +56,14 @@ pub fn Filter.select(self, freeze: Freeze, report: Report) -> Set<ThreadId> {
     if @motion is some(wanted) { motion.is_right(wanted, freeze.reports, id) }
   }
 
+  chosen
+}
+
+// Returns the threads that the lists of threads and of groups are about. The list of causes doesn't
+// use this, since an idle thread can hold a lock or be in a deadlock.
+pub fn Filter.select_listed(self, freeze: Freeze, report: Report) -> Set<ThreadId> {
+  var chosen = @select(freeze, report)
+  if not @shows_idle { chosen.retain(id => not report.thread(id).is_idle) }
   chosen
 }
 

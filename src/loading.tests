@@ -146,9 +146,17 @@ fn model_idle(log: [Entry]) -> Set<Int> {
   Set.of(log.filter_map(entry => if entry is :task(id, "S" | "I") { id } else { none }))
 }
 
-// Returns each row of a list, as its count, its words and its mark.
-fn listed(freeze: Freeze, at: Size, page: Page) -> List<Text> {
-  pages.sheet_for(freeze, at, page, Filter {}).rows
+// Returns each row of a list, as its count, its words and its mark. A row is dropped if it has
+// threads and they're all in `dropped`.
+fn listed(
+  freeze: Freeze,
+  at: Size,
+  page: Page,
+  filter: Filter,
+  dropped: Set<Int> = Set(),
+) -> List<Text> {
+  pages.sheet_for(freeze, at, page, filter).rows
+    .filter(row => row.threads.is_empty() or row.threads.any(id => not dropped.has(id)))
     .map(row => "{row.label} {row.subject} {row.detail} {freeze.mark(row.threads)}")
 }
 
@@ -174,11 +182,17 @@ test "a log gives what its threads would in the program's own format" (seed: u64
       if replace(edit threads[id].is_idle, false) { idle.add(id) }
     }
 
-    expect idle == model_idle(parts[at])
+    expect idle == model_idle(parts[at]) and report.idle_count == idle.size
     expect threads == own.reports[at].locks.dump.threads
     expect unsure == files[at].lines().filter(line => line.starts_with("#")).map(line => "{line}")
     for page in [Page.causes, Page.threads, Page.groups] {
-      expect listed(freeze, at, page) == listed(own, at, page)
+      for function in ["", "f"] {
+        filter = Filter { function }
+        expect listed(freeze, at, page, Filter { function, shows_idle: true })
+          == listed(own, at, page, filter)
+        expect listed(freeze, at, page, filter)
+          == listed(own, at, page, filter, if page == :causes { Set() } else { idle })
+      }
     }
   }
 }

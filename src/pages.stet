@@ -13,6 +13,7 @@ import ./waits
 pub data Sheet { title: Text, rows: List<Row>, if_empty: Text = no_match }
 
 const no_match = "Nothing here matches the filter."
+const all_idle = "Every thread in this dump is idle."
 
 // A filter decides which rows a list has, and nothing about their counts.
 spec fn is_list(shown: [Row], report: Report, page: Page, chosen: Set<ThreadId>) -> Bool {
@@ -106,11 +107,13 @@ pub fn sheet_for(freeze: Freeze, dump_at: Size, page: Page, filter: Filter) -> S
     }
     :threads => Sheet {
       title: "Threads, by how many wait behind them",
-      rows: lists.thread_list(report, filter.select(freeze, report)),
+      rows: lists.thread_list(report, filter.select_listed(freeze, report)),
+      if_empty: if filter.is_on() { no_match } else { all_idle },
     }
     :groups => Sheet {
       title: "Groups with the same stack, by size",
-      rows: lists.group_list(report, filter.select(freeze, report)),
+      rows: lists.group_list(report, filter.select_listed(freeze, report)),
+      if_empty: if filter.is_on() { no_match } else { all_idle },
     }
     :unread => Sheet {
       title: "Lines of this file that weren't read",

@@ -34,7 +34,9 @@ test "so does each page of a crowd" { expect_thread_pages_of_model(worlds.crowd(
 
 test "a waiter's row names a holder only if it's the one that's recorded" (world: World) {
   dump = worlds.dump_of(world)
-  for row in sheet_for(Freeze([Report("dump", dump)]), 0, :threads, Filter {}).rows {
+  for row in sheet_for(Freeze([Report("dump", dump)]), 0, :threads, Filter {
+    shows_idle: true,
+  }).rows {
     phrases = dump.threads[row.threads[0]].wants.map(lock => {
       match dump.threads.keys().filter(other => dump.threads[other].holds.has(lock)) {
         [] => "waits for an unknown holder of {lock}"

@@ -12,6 +12,7 @@ pub type Report {
   pub readonly groups: Groups,
   pub readonly ranks: List<Rank>,
   pub readonly findings: List<Finding>,
+  pub readonly idle_count: Size,
 
   // If the dump is from a log, the unread lines of that whole file, which its other dumps share.
   pub readonly unread: Frozen<List<Unread>>?,
@@ -21,6 +22,7 @@ pub type Report {
   claim @ranks == ranking.rank_threads(@locks)
   claim causes.are_right(@findings, @locks.dump)
   claim causes.have_right_counts(@findings, @locks)
+  claim @idle_count == @locks.dump.threads.values().count(thread => thread.is_idle)
 
 pub fn Report.new(name: Str, take dump: Dump, take unread: Frozen<List<Unread>>? = none) -> Report {
   claim identical(result.locks.dump, dump) and result.name == name and result.unread == unread
@@ -31,6 +33,7 @@ pub fn Report.new(name: Str, take dump: Dump, take unread: Frozen<List<Unread>>?
     groups: groups.group_by_stack(locks.dump),
     ranks: ranking.rank_threads(locks),
     findings: causes.rank_causes(locks),
+    idle_count: locks.dump.threads.count((_, thread) => thread.is_idle),
     locks,
     unread,
   }

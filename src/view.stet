@@ -37,6 +37,7 @@ pub fn show(edit app: App) {
   navigation_keys(edit app)
   filter_keys(edit app)
   if app.freeze.has_several_dumps() { dump_keys(edit app) }
+  if app.freeze.has_idle() { idle_key(edit app) }
   if ui.is_pressed(:char('q'), help: "quit") { ui.quit() }
   ui.key_help()
 }
@@ -123,8 +124,10 @@ fn filter_keys(edit app: App) {
     app.is_typing = true
   }
 
-  if app.depth() == 0 and app.filter.is_on() and ui.is_pressed(:escape, help: "show all") {
-    app.set_filter(Filter {})
+  // Esc doesn't bring back the idle threads, so where there are any it doesn't offer to show all.
+  help = if app.freeze.has_idle() { "clear" } else { "show all" }
+  if app.depth() == 0 and app.filter.is_on() and ui.is_pressed(:escape, help: help) {
+    app.set_filter(Filter { shows_idle: app.filter.shows_idle })
   }
 }
 
@@ -133,6 +136,12 @@ fn dump_keys(edit app: App) {
   if ui.is_pressed(:char('[')) { app.switch_dump(-1) }
   if ui.is_pressed(:char('m'), help: "stayed/moved") {
     app.set_filter(app.filter.with_next_motion())
+  }
+}
+
+fn idle_key(edit app: App) {
+  if ui.is_pressed(:char('i'), help: "idle") {
+    app.set_filter(Filter { ..app.filter, shows_idle: not app.filter.shows_idle })
   }
 }
 

@@ -600,6 +600,125 @@ test "with no log there's no fourth list" {
   expect lines_after(each("", "4"), dump)[1] == "[1 Causes] 2 Threads 3 Groups"
 }
 
+// The tests below use logs that have idle threads.
+
+fn three_idle() -> Text {
+  expand(
+    "T(1,S); CT; C(futex_wait); T(2,S); CT; C(futex_wait); T(3,I); CT; C(worker_thread); "
+      + "T(7,D); CT; C(__mutex_lock); T(9,D); CT; C(i2c_xfer); H(1,7); L(0,a0,A); H(1,9); L(0,a0,A)"
+  )
+}
+
+// Thread 1 is idle in both dumps, and thread 2 only in the first.
+fn one_wakes() -> Text {
+  expand(
+    "T(1,S); CT; C(f); T(2,S); CT; C(g); T(7,D); CT; C(h); "
+      + "T(1,S); CT; C(f); T(2,R); CT; C(k); T(7,D); CT; C(h)"
+  )
+}
+
+fn odd_states() -> Text {
+  expand(
+    "T(1,R); T(2,D); T(3,T); T(4,s); T(5,SI); task:a state:S state:D stack:0 pid:6; "
+      + "task:b state:D state:I stack:    0 pid:    9; CT; C(g); H(1,8)"
+  )
+}
+
+fn idle_then_own() -> Text { dumps_of([expand("T(7,S); CT; C(f)"), "thread 7 x; at g"]) }
+
+// Returns the numbers of the threads on the list.
+fn threads_after(keys: Str, dumps: [u8]) -> Text {
+  rows_after(keys, dumps).map(row => row.split(' ').list()[1]).join(" ")
+}
+
+fn key_line_after(keys: Str, dumps: [u8]) -> Text { lines_after(keys, dumps, columns: 80)[59] }
+
+test "idle threads and their groups are left out from the start" {
+  expect lines_after("", three_idle())[0] == "dump:1 5 threads in 4 groups"
+  expect rows_after("", three_idle()) == ["1 9 t9 i2c_xfer"]
+  expect threads_after("2", three_idle()) == "9 7"
+  expect rows_after("3", three_idle()) == ["1 __mutex_lock", "1 i2c_xfer"]
+}
+
+test "i brings them back, and again leaves them out, back on the list" {
+  expect threads_after(each("2i", "i2"), three_idle()) == "9 1 2 3 7"
+  expect rows_after("3i", three_idle())
+    == ["2 futex_wait", "1 worker_thread", "1 __mutex_lock", "1 i2c_xfer"]
+  expect title_after("2i\r", three_idle()).starts_with("Thread 9 ")
+  expect lines_after("2i\ri", three_idle()) == lines_after("2", three_idle())
+}
+
+test "i works together with a filter, and neither Esc nor typing changes it" {
+  expect rows_after("2/futex\r", three_idle()) == ["Nothing here matches the filter."]
+  expect threads_after("2/futex\ri", three_idle()) == "1 2"
+  expect threads_after("2/futex\ri{escape}", three_idle()) == "9 1 2 3 7"
+  drop = each(escape, "\r{escape}")
+  expect threads_after("2/i2c{drop}", three_idle()) == "9 7"
+  expect threads_after("2i/i2c{drop}", three_idle()) == "9 1 2 3 7"
+}
+
+test "a thread with any other state, or with no task line, is listed" {
+  expect threads_after("2", odd_states()) == "1 2 3 4 5 6 8"
+  expect rows_after("3", odd_states()) == ["7 (no stack recorded)"]
+}
+
+test "each dump has its own idle threads, and i works with m and lasts from one to the next" {
+  expect threads_after("2", one_wakes()) == "7"
+  expect rows_after("2]", one_wakes()) == ["0 2 t2 k moved", "0 7 t7 h stayed"]
+  expect threads_after("2]m/h\r", one_wakes()) == "7"
+  expect threads_after("2]m/h\r{escape}mi{each("", "[")}", one_wakes()) == "1 7"
+}
+
+test "a thread in the program's own format isn't idle" {
+  expect rows_after(each("2", "3"), idle_then_own()) == ["Every thread in this dump is idle."]
+  expect threads_after("2]", idle_then_own()) == "7"
+}
+
+test "the line of keys offers i if any dump has an idle thread, and fits in 80 columns" {
+  expect key_line_after(each("2]", "2]i"), idle_then_own()).ends_with(" i idle q quit")
+  expect key_line_after("2m", one_wakes())
+    == "enter open / filter escape clear ] next dump m stayed/moved i idle q quit"
+  expect key_line_after("3\r{end}", one_wakes())
+    == "enter open escape back / filter ] next dump m stayed/moved i idle q quit"
+}
+
+test "with no idle thread, i isn't offered and does nothing" {
+  dumps = each(copy log_sample, both_samples())
+  keys = each("", "2", "3", "2\r")
+  expect frame_after("{keys}i", dumps).text() == frame_after(keys, dumps).text()
+  expect not frame_after(keys, dumps).text().contains("idle")
+  expect key_line_after("/i2c\r", dumps).contains("escape show all")
+}
+
+test "an idle thread is still a cause, is counted, and can be stepped to" {
+  log = expand(
+    "T(1,S); CT; C(f); T(2,S); CT; C(mutex_lock); T(7,D); CT; C(down_read); "
+      + "H(1,1); L(0,a0,A); H(1,2); L(0,a0,A); H(1,7); L(0,a0,A)"
+  )
+  expect rows_after(each("", "i", "/mutex\r"), log) == ["2 1 t1 f"]
+  expect threads_after("2", log) == "7"
+  expect title_after("2\r\r", log) == "Thread 1 t1, with 2 waiting behind it"
+}
+
+test "a deadlock of idle threads is still shown" {
+  log = expand(
+    "T(1,S); CT; C(mutex_lock_interruptible); T(2,S); CT; C(mutex_lock_interruptible); "
+      + "H(2,1); L(0,a0,A); L(1,b0,B); H(2,2); L(0,b0,B); L(1,a0,A)"
+  )
+  expect rows_after("", log) == ["2 Deadlock 1 t1 → 2 t2 → 1"]
+}
+
+test "a group with idle threads and others is whole, and m goes by the others" {
+  log = expand("T(1,S); CT; C(f); T(2,D); CT; C(f); T(1,S); CT; C(f); T(2,D); CT; C(g)")
+  expect rows_after(each("3", "3mm", "3mi"), log) == ["2 f mixed"]
+  expect rows_after("3\r", log)[1..] == ["threads 1 t1 f stayed", "2 t2 f moved"]
+  expect rows_after("3m", log) == ["Nothing here matches the filter."]
+}
+
+test "another state doesn't mean that a thread moved" {
+  expect rows_after("2", expand("T(1,D); CT; C(f); T(1,S); CT; C(f)")) == ["0 1 t1 f stayed"]
+}
+
 // The tests below use dumps of a real phone's size, whose pages take many screens.
 
 const many = 300
@@ -733,6 +852,7 @@ table Press     | keys: Str {
   filter        | "/"
   letter        | "a"
   motion        | "m"
+  idle          | "i"
   next_dump     | "]"
   previous_dump | "["
 }

@@ -15,7 +15,15 @@ pub fn locks_of(threads: [Str]) -> Locks {
 
 // With so few locks and functions, threads often share them.
 pub type Name = a | b | c | d | e
-pub data Sketch { calls: (Name?, Name?), holds: (Name?, Name?), wants: Name?, also_wants: Name? }
+
+pub data Sketch {
+  calls: (Name?, Name?),
+  holds: (Name?, Name?),
+  wants: Name?,
+  also_wants: Name?,
+  is_idle: Bool,
+}
+
 pub type World = List<Sketch> where it.size <= 8
 
 fn names(pair: (Name?, Name?)) -> List<Text> {
@@ -31,6 +39,7 @@ pub fn dump_of(world: World) -> Dump {
       calls: names(sketch.calls).map(function => Call { function }),
       holds: Set.of(names(sketch.holds)),
       wants: Set.of(names((sketch.wants, sketch.also_wants))),
+      is_idle: sketch.is_idle,
     }
   }
 
