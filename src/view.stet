@@ -57,11 +57,13 @@ fn heading(app: App) {
 
 fn tabs(edit app: App) {
   shown = Tab.all.filter(tab => tab != :unread or app.freeze.has_log())
+  left_out = if app.filter.shows_idle { 0 } else { app.report().idle_count }
   ui.with_size(height: :auto, (width, _) => {
-    // The fourth tab can leave too little room to name both filters.
+    // The fourth tab can leave too little room to name both filters, and the count of idle threads
+    // takes the rest.
     room = width - shown.sum(tab => tab_title(app, tab).size + 1)
-    is_crowded =
-      shown.has(:unread) and app.filter.motion is not none and summary_width(app.filter) > room
+    is_crowded = left_out > 0
+      or (shown.has(:unread) and app.filter.motion is not none and summary_width(app.filter) > room)
     ui.row(gap: 1, () => {
       for tab in shown {
         is_current = app.list() == tab.page
@@ -72,10 +74,19 @@ fn tabs(edit app: App) {
         if ui.is_pressed(:char(tab.key)) { app.show_list(tab.page) }
       }
 
+      if left_out > 0 {
+        ui.label(
+          "{left_out} idle left out",
+          style: Style { color: :cyan },
+          align: :right,
+          width: :fill,
+        )
+      }
+
       if app.filter.is_on() and not is_crowded { filter_summary(app.filter) }
     })
 
-    if is_crowded { ui.row(gap: 1, () => filter_summary(app.filter)) }
+    if app.filter.is_on() and is_crowded { ui.row(gap: 1, () => filter_summary(app.filter)) }
   })
 }
 

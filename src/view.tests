@@ -414,9 +414,14 @@ test "control characters in a dump don't reach the terminal" {
 
 // The tests below use the kernel's own log.
 
+fn top_border(lines: [Text]) -> Int {
+  lines.find_where(line => line.starts_with("╭")) else panic("there's no page")
+}
+
 // Returns the rows of the page, up to the first empty line.
 fn rows_after(keys: Str, dumps: [u8]) -> List<Text> {
-  lines = lines_after(keys, dumps)[3..]
+  screen = lines_after(keys, dumps)
+  lines = screen[top_border(screen) + 1..]
   lines[..lines.find("") else panic("the page fills the screen")]
 }
 
@@ -672,6 +677,37 @@ test "each dump has its own idle threads, and i works with m and lasts from one 
 test "a thread in the program's own format isn't idle" {
   expect rows_after(each("2", "3"), idle_then_own()) == ["Every thread in this dump is idle."]
   expect threads_after("2]", idle_then_own()) == "7"
+}
+
+// Returns what follows the four tabs, up to the page.
+fn notices_after(keys: Str, dumps: [u8], columns: Size = 80) -> List<Text> {
+  lines = lines_after(keys, dumps, columns)
+  after_tabs = lines[1].cut(')').1 else panic("there's no fourth tab")
+  ["{after_tabs.trim_prefix("]").trim()}"] + lines[2..top_border(lines)]
+}
+
+test "the top of every page counts the idle threads, while they're left out" {
+  keys = each("", "2", "3", "4", "2\r")
+  expect notices_after(each("", "ii") + keys, three_idle()) == ["3 idle left out"]
+  expect not frame_after("i{keys}", three_idle()).text().contains("idle left out")
+  expect notices_after(keys, odd_states()) == ["1 idle left out"]
+}
+
+test "the count is that of the current dump, under any filter, and is omitted if it's 0" {
+  expect notices_after("2/{each("futex", "i2c")}\r", three_idle())[0] == "3 idle left out"
+  expect notices_after("2", one_wakes()) == ["2 idle left out"]
+  expect notices_after("2]m/h\r", one_wakes())
+    == ["1 idle left out", "only threads in h that stayed put"]
+  expect notices_after("2", idle_then_own()) == ["1 idle left out"]
+  expect not frame_after("2]", idle_then_own()).text().contains("idle left out")
+}
+
+test "the count doesn't keep the heading from naming each filter" (length: u8, columns: Columns) {
+  (presses, phrase) = each(("m", "stayed put"), ("mm", "moved"), ("mmm", "can't be compared"))
+  notices = notices_after("/{"日".repeat(Int(length))}\r{presses}", one_wakes(), columns)
+  expect notices.size == 2 and notices[0] == "2 idle left out"
+  expect notices[1].starts_with(if length > 0 { "only threads in 日" } else { "only threads that" })
+  expect notices[1].ends_with(" that {phrase}")
 }
 
 test "the line of keys offers i if any dump has an idle thread, and fits in 80 columns" {

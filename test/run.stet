@@ -43,6 +43,19 @@ fn logged_chain(last_function: Str) -> Text {
   lines.map(line => "<6>[  312.100006][ T4410] {line}\n").join("")
 }
 
+// A phone's threads, nearly all of which have nothing to do.
+fn mostly_idle() -> Text {
+  var text = ""
+  for id in 1..=thread_count {
+    (state, function) = if id % 100 == 0 { ("D", "i2c_xfer") } else { ("S", "futex_wait") }
+    text.add(
+      "task:worker state:{state} pid:{id}\nWorkqueue: job\nCall trace:\n {function}+0x1/0x4\n"
+    )
+  }
+
+  text
+}
+
 // Plays the program's output on `screen`, which is a terminal emulator, until that shows `text`.
 fn wait_for(terminal: net.Conn, edit screen: tui.Pane, text: Str) {
   while not screen.frame(0).text().contains(text) {
@@ -97,5 +110,13 @@ fn main() {
     ("4", "[4 Unread (4000)]"),
     ("\x1b[F", "Workqueue: job2000"),
     ("]", "k.log:74002"),
+  ])
+
+  io.save("idle.log", mostly_idle().repeat(10))
+  play("{program} idle.log", [
+    ("", "1980 idle left out"),
+    ("3m", "Group in i2c_xfer"),
+    ("i\x1b[H", "Group in futex_wait"),
+    ("i", "1980 idle left out"),
   ])
 }
