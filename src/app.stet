@@ -27,6 +27,7 @@ pub type App {
 pub fn App.new(take freeze: Freeze) -> App {
   claim identical(result.freeze.reports, freeze.reports)
   claim result.dump_at == 0 and result.page == :causes and not result.filter.is_on()
+  claim not result.filter.shows_idle
 
   sheet = pages.sheet_for(freeze, 0, :causes, Filter {})
   var app = App { freeze: Frozen.of(freeze), sheet: Frozen.of(sheet) }

@@ -46,6 +46,10 @@ pub spec fn Dump.is_unsure(self, id: ThreadId, lock: Lock) -> Bool {
   @threads.get(id) is some(thread) and thread.unsure == lock
 }
 
+pub spec fn Dump.is_idle(self, id: ThreadId) -> Bool {
+  @threads.get(id) is some(thread) and thread.is_idle
+}
+
 pub spec fn Dump.waits_for(self, waiter: ThreadId, holder: ThreadId) -> Bool {
   any lock: Lock { @wants(waiter, lock) and @holds(holder, lock) }
 }
@@ -92,11 +96,12 @@ pub spec fn Dump.is_unknown(self, lock: Lock) -> Bool {
   (any id: ThreadId { @wants(id, lock) }) and every id: ThreadId { not @holds(id, lock) }
 }
 
-// The dumps differ at most in their unsure locks, which the program's own format can't record.
+// The dumps differ at most in their unsure locks and in which threads are idle, which the program's
+// own format can't record.
 pub spec fn Dump.agrees_with(self, other: Dump) -> Bool {
   every id: ThreadId {
     match (@threads.get(id), other.threads.get(id)) {
-      (some(a), some(b)) => b == Thread { ..a, unsure: b.unsure }
+      (some(a), some(b)) => b == Thread { ..a, unsure: b.unsure, is_idle: b.is_idle }
       (none, none) => true
       else => false
     }

@@ -62,6 +62,11 @@ pub fn Filter.select(self, freeze: Freeze, report: Report) -> Set<ThreadId> {
 // Returns the threads that the lists of threads and of groups are about. The list of causes doesn't
 // use this, since an idle thread can hold a lock or be in a deadlock.
 pub fn Filter.select_listed(self, freeze: Freeze, report: Report) -> Set<ThreadId> {
+  claim every id: ThreadId {
+    result.has(id)
+      == (@keeps(freeze, report, id) and (@shows_idle or not report.locks.dump.is_idle(id)))
+  }
+
   var chosen = @select(freeze, report)
   if not @shows_idle { chosen.retain(id => not report.thread(id).is_idle) }
   chosen

@@ -65,8 +65,8 @@ fn is_in_same_place(a: Thread, b: Thread) -> Bool {
   a.calls == b.calls and a.holds == b.holds and a.wants == b.wants
 }
 
-// The dumps have the same threads, with the same calls and locks, but under any names, and whatever
-// locks they're unsure of.
+// The dumps have the same threads, with the same calls and locks, but under any names, idle or not,
+// and whatever locks they're unsure of.
 pub spec fn are_renamed(first: [Report], second: [Report]) -> Bool {
   first.size == second.size and every at in 0..first.size {
     every id: ThreadId { is_renamed(first[at], second[at], id) }
@@ -75,7 +75,7 @@ pub spec fn are_renamed(first: [Report], second: [Report]) -> Bool {
 
 spec fn is_renamed(first: Report, second: Report, id: ThreadId) -> Bool {
   match (first.locks.dump.threads.get(id), second.locks.dump.threads.get(id)) {
-    (some(a), some(b)) => b == Thread { ..a, name: b.name, unsure: b.unsure }
+    (some(a), some(b)) => b == Thread { ..a, name: b.name, unsure: b.unsure, is_idle: b.is_idle }
     (none, none) => true
     else => false
   }

@@ -71,8 +71,24 @@ spec fn is_loop(shown: [Row], dump: Dump, id: ThreadId) -> Bool {
 pub fn sheet_for(freeze: Freeze, dump_at: Size, page: Page, filter: Filter) -> Sheet {
   require dump_at < freeze.reports.size
   spec shown = freeze.reports[dump_at]
-  claim is_list(result.rows, shown, page, filter.select(freeze, shown))
   claim is_detail(result.rows, shown, page)
+
+  // Only two lists leave out the idle threads, and only until they're brought back.
+  claim if page is :threads | :groups and not filter.shows_idle {
+    is_list(result.rows, shown, page, filter.select_listed(freeze, shown))
+  } else {
+    is_list(result.rows, shown, page, filter.select(freeze, shown))
+  }
+
+  // The harm: a thread that isn't idle in this dump goes missing along with those that are.
+  claim if not filter.is_on() {
+    every id, thread in shown.locks.dump.threads {
+      if not thread.is_idle {
+        (if page == :threads { rows.has_link(result.rows, :thread(id)) })
+          and if page == :groups { rows.has_link(result.rows, :group(thread.stack())) }
+      }
+    }
+  }
 
   // A thread's history is the same in every dump that has it, and under any filter.
   claim if page is :thread(id) and shown.has_thread(id) {

@@ -20,6 +20,10 @@ pub type Report {
   // What's stored is the whole of what was proved about the dump.
   claim groups.are_right(@groups, @locks.dump)
   claim @ranks == ranking.rank_threads(@locks)
+  claim every id, _ in @locks.dump.threads {
+    any rank in @ranks { rank.id == id }
+  }
+
   claim causes.are_right(@findings, @locks.dump)
   claim causes.have_right_counts(@findings, @locks)
   claim @idle_count == @locks.dump.threads.values().count(thread => thread.is_idle)
