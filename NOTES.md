@@ -51,9 +51,10 @@
   `no longer wants L` and `now wants L`, in that order, and each kind in byte order of the names.
 - Those rows open nothing. They're the same under any filter, and in any dump that has the thread.
   In one that lacks it, its page says only that.
-- A filter keeps a group if one of its threads matches, and a cause if it is or holds up a thread
-  that matches. Changing the filter goes back to the list. Spaces and other unseen characters at
-  either end of a filter are ignored, so one that has nothing else hides nothing.
+- A filter keeps a group if one of its threads matches and isn't left out as idle, and a cause if it
+  is or holds up a thread that matches. Changing the filter goes back to the list. Spaces and other
+  unseen characters at either end of a filter are ignored, so one that has nothing else hides
+  nothing.
 - A dump in the program's own format is refused if it has no threads, has one thread number twice,
   has a carriage return in the middle of a line, or has a line that isn't UTF-8, apart from a
   comment or a thread's name. So is any file that's named twice. The exit code is then 1. It's 2 for
