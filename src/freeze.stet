@@ -14,8 +14,18 @@ pub fn Freeze.new(take reports: List<Report>) -> Freeze {
   require reports.size > 0
   claim identical(result.reports, reports)
 
-  ids = Set.of(reports.flat_map(report => report.locks.dump.threads.keys())).keys()
-  motions = Map.of(ids, id => (id, motion.motion_of(reports, id)))
+  var motions = Map<ThreadId, Motion>()
+  for at, report in reports {
+    invariant every id, stored in motions { motion.is_right(stored, reports, id) }
+    invariant every done in reports[..at] {
+      every id, _ in done.locks.dump.threads { motions.has(id) }
+    }
+
+    for id, _ in report.locks.dump.threads {
+      if not motions.has(id) { motions[id] = motion.motion_of(reports, id) }
+    }
+  }
+
   Freeze { reports, motions }
 }
 
