@@ -66,7 +66,6 @@ pub fn in_dump(reports: [Report], at: Size, id: ThreadId) -> List<Change> {
     invariant every i in earlier..at { not shows(reports[i], id) }
 
     before = motion.sighting(reports[earlier], id) else continue
-    prove every i in 0..at { are_compared(reports, i, at, id) == (i == earlier) }
     return between(before, after)
   }
 

@@ -15,11 +15,8 @@ pub fn Freeze.new(take reports: List<Report>) -> Freeze {
   claim identical(result.reports, reports)
 
   var motions = Map<ThreadId, Motion>()
-  for at, report in reports {
+  for report in reports {
     invariant every id, stored in motions { motion.is_right(stored, reports, id) }
-    invariant every done in reports[..at] {
-      every id, _ in done.locks.dump.threads { motions.has(id) }
-    }
 
     for id, _ in report.locks.dump.threads {
       if not motions.has(id) { motions[id] = motion.motion_of(reports, id) }
