@@ -75,6 +75,14 @@ pub fn thread_list(report: Report, chosen: Set<ThreadId>) -> List<Row> {
 
 pub fn group_list(report: Report, chosen: Set<ThreadId>) -> List<Row> {
   claim are_groups(result, report.groups, chosen)
+  claim every id, thread in report.locks.dump.threads {
+    if chosen.has(id) { rows.has_link(result, :group(thread.stack())) }
+  }
+
+  // Each chosen thread's own stack is that of a group to list.
+  prove every id, thread in report.locks.dump.threads {
+    if chosen.has(id) { has_chosen(report.groups, thread.stack(), chosen) }
+  }
 
   stacks = report.groups.keys().filter(stack => report.groups[stack].any(id => chosen.has(id)))
   ordered = stacks.sorted_by(stack => -report.groups[stack].size)
