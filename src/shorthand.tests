@@ -5,13 +5,26 @@
 //   C(f)       a call of f
 //   H(2,7)     a heading for the 2 locks of thread 7
 //   L(0,a0,A)  lock number 0, whose address is a0 and whose class is A
+// These stand for several:
+//   TASKS      the stacks of thread 7, which is waiting for a mutex, and of thread 9, which isn't
+//   LOCKS      the same lock under a heading for each of them
+//   W          what SysRq-w prints, which is TASKS alone
+//   R          what SysRq-t prints, which is TASKS and LOCKS
 
 pub fn expand(log: Str) -> Text {
   log.split(';').map(line => expand_line(line.trim())).join("\n")
 }
 
 fn expand_line(line: Str) -> Text {
-  if line == "CT" { return "Call trace:" }
+  match line {
+    "CT" => return "Call trace:"
+    "TASKS" => return expand("T(7); CT; C(__mutex_lock); T(9); CT; C(i2c_xfer)")
+    "LOCKS" => return expand("H(1,7); L(0,a0,A); H(1,9); L(0,a0,A)")
+    "W" => return expand("sysrq: Show Blocked State; TASKS")
+    "R" => return expand("sysrq: Show State; TASKS; LOCKS")
+    else => {}
+  }
+
   (letter, some(rest)) = line.cut('(') else return line
   match (letter, rest.trim_suffix(")").split(',').list()) {
     ("T", [id]) => expand_line("T({id},D)")

@@ -581,6 +581,44 @@ test "a log can be compared with a dump in the program's own format" {
   expect rows_after("4]", files) == ["Every line of this file was read."]
 }
 
+test "a stuck holder and its waiter stayed put, though one dump has no locks" {
+  log = expand("W; R")
+  expect lines_after("", log)[0].starts_with("Dump 1 of 2 ")
+  expect rows_after("", log) == ["No thread is recorded as waiting for a lock."]
+  expect rows_after("]", log) == ["1 9 t9 i2c_xfer stayed"]
+  expect rows_after("2m", log) == ["0 7 t7 __mutex_lock stayed", "0 9 t9 i2c_xfer stayed"]
+  expect history_after("2\r", log)
+    == ["dumps stayed put", "in dump 1 __mutex_lock", "in dump 2 waits for 9 t9"]
+  expect history_after("2{down}\r", log)
+    == ["dumps stayed put", "in dump 1 i2c_xfer", "in dump 2 i2c_xfer"]
+}
+
+test "a thread has let go of a lock only if the later dump has some other" {
+  first = "thread 7; at f; holds L"
+  expect history_after("2\r", dumps_of([first, "thread 7; at f"]))
+    == ["dumps stayed put", "in dump 1 f", "in dump 2 f"]
+  expect history_after("2\r", dumps_of([first, "thread 7; at f; thread 8; at g; holds K"]))
+    == ["dumps moved", "in dump 1 f", "in dump 2 f", "no longer holds L"]
+}
+
+test "a history's changes of locks skip a dump that has none" {
+  log = expand("R; W; sysrq: Show State; TASKS; H(1,7); L(0,b0,B); H(1,9); L(0,a0,A)")
+  expect rows_after("2", log) == ["1 9 t9 i2c_xfer stayed", "0 7 t7 waits for 9 t9 moved"]
+  expect history_after("2{down}\r", log) == [
+    "dumps moved",
+    "in dump 1 waits for 9 t9",
+    "in dump 2 __mutex_lock",
+    "in dump 3 waits for an unknown holder of B@b0",
+    "no longer wants A@a0",
+    "now wants B@b0",
+  ]
+}
+
+test "a lock that's only unsure doesn't make a dump one that has locks" {
+  expect rows_after("2", expand("R; W; H(1,1); L(0,c0,C)"))
+    == ["1 9 t9 i2c_xfer stayed", "0 7 t7 waits for 9 t9 stayed"]
+}
+
 test "the fourth tab doesn't keep the heading from naming each filter" (
   length: u8,
   columns: Columns,
