@@ -61,6 +61,12 @@ pub fn in_dump(reports: [Report], at: Size, id: ThreadId) -> List<Change> {
     }
   }
 
+  // The harm: she's told that a thread took or let go of a lock, by a dump that printed none.
+  claim if any change in result { change is not :call_was(_, _) | :call_is_now(_, _) } {
+    reports[at].locks.dump.has_locks()
+      and any earlier in 0..at { reports[earlier].locks.dump.has_locks() }
+  }
+
   after = motion.sighting(reports[at], id) else return []
   for earlier in reverse 0..at {
     invariant every i in earlier..at { not shows(reports[i], id) }

@@ -14,16 +14,20 @@ type Lines = List<(Text, Text)>
 
 fn calls_in(lines: Lines) -> List<Text> { lines.filter(line => line.0 == "at").map(line => line.1) }
 
-fn model_changes(before: Lines, after: Lines) -> List<Text> {
-  var found = List<Text>()
+fn model_call_changes(before: Lines, after: Lines) -> List<Text> {
   for at in 0..before.size + after.size {
     was = calls_in(before).get(at) else "(no call)"
     now = calls_in(after).get(at) else "(no call)"
-    if was != now and found.is_empty() {
-      found = ["call {at + 1} was {was}", "call {at + 1} is now {now}"]
+    if was != now {
+      return ["call {at + 1} was {was}", "call {at + 1} is now {now}"]
     }
   }
 
+  []
+}
+
+fn model_lock_changes(before: Lines, after: Lines) -> List<Text> {
+  var found = List<Text>()
   for keyword in ["holds", "wants"] {
     for (words, having, lacking) in [("no longer", before, after), ("now", after, before)] {
       for lock in lock_names {
@@ -36,13 +40,18 @@ fn model_changes(before: Lines, after: Lines) -> List<Text> {
   found
 }
 
-fn model_history(dumps: [Lines]) -> List<Text> {
-  var history = List<Text>(), with_stacks = List<Lines>()
+// `others` has the lines that each dump has below `thread 8`.
+fn model_history(dumps: [Lines], others: [Lines]) -> List<Text> {
+  var history = List<Text>(), with_stacks = List<Lines>(), with_locks = List<Lines>()
   for at, lines in dumps {
     history.push("in dump {at + 1}")
     if calls_in(lines).is_empty() { continue }
-    if with_stacks.last() is some(before) { history += model_changes(before, lines) }
+    if with_stacks.last() is some(before) { history += model_call_changes(before, lines) }
     with_stacks.push(lines)
+
+    if (lines + others[at]).all(line => line.0 == "at") { continue }
+    if with_locks.last() is some(before) { history += model_lock_changes(before, lines) }
+    with_locks.push(lines)
   }
 
   unmoved = if with_stacks.size == dumps.size { "stayed put" } else { "can't be compared" }
@@ -57,7 +66,15 @@ fn random_line(edit rng: random.Rng) -> (Text, Text) {
 }
 
 // Most are small edits, since unrelated dumps would nearly always differ in their first call.
-type Edit = keep | add_line | drop_line | reorder_locks | drop_stack | drop_thread | start_over
+type Edit =
+  | keep
+  | add_line
+  | drop_line
+  | reorder_locks
+  | drop_locks
+  | drop_stack
+  | drop_thread
+  | start_over
 
 fn edited(take lines: Lines, how: Edit, edit rng: random.Rng) -> Lines {
   match how {
@@ -65,12 +82,17 @@ fn edited(take lines: Lines, how: Edit, edit rng: random.Rng) -> Lines {
     :add_line => lines.insert(rng.below(lines.size + 1), random_line(edit rng))
     :drop_line => if not lines.is_empty() { _ = lines.remove(rng.below(lines.size)) }
     :reorder_locks => lines.sort_by(line => if line.0 == "at" { "" } else { line.1 })
+    :drop_locks => lines.retain(line => line.0 == "at")
     :drop_stack => lines.retain(line => line.0 != "at")
     :drop_thread => lines.clear()
     :start_over => lines = List.filled_by(rng.below(20), _ => random_line(edit rng))
   }
 
   lines
+}
+
+fn written(heading: Str, lines: Lines) -> Text {
+  "{heading}\n" + lines.map(line => "{line.0} {line.1}\n").join("")
 }
 
 test "a history is the model's, whatever the thread is called" (seed: u64, edits: List<Edit>) {
@@ -80,12 +102,13 @@ test "a history is the model's, whatever the thread is called" (seed: u64, edits
   var dumps = edits.map(how => edited(usual, how, edit rng))
   while dumps.size < 2 { dumps.push(usual) }
 
-  freeze = Freeze(dumps.map(lines => {
-    heading = if lines.is_empty() { "thread 8" } else { "thread 7 job{rng.below(3)}" }
-    Report("dump", parse.read_dump(heading + lines.map(line => "\n{line.0} {line.1}").join("")))
+  others = dumps.map(_ => List.filled_by(rng.below(2), _ => random_line(edit rng)))
+  freeze = Freeze(List.filled_by(dumps.size, at => {
+    own = if dumps[at].is_empty() { "" } else { written("thread 7 job{rng.below(3)}", dumps[at]) }
+    Report("dump", parse.read_dump(own + written("thread 8", others[at])))
   }))
 
-  expected = model_history(dumps)
+  expected = model_history(dumps, others)
   for at, lines in dumps {
     if lines.is_empty() { continue }
     shown = pages.sheet_for(freeze, at, :thread(7), Filter {}).rows

@@ -46,6 +46,11 @@ pub spec fn Dump.is_unsure(self, id: ThreadId, lock: Lock) -> Bool {
   @threads.get(id) is some(thread) and thread.unsure == lock
 }
 
+// Some thread holds or wants a lock. A dump with none, as from SysRq-w, says nothing about locks.
+pub spec fn Dump.has_locks(self) -> Bool {
+  any id: ThreadId, lock: Lock { @holds(id, lock) or @wants(id, lock) }
+}
+
 pub spec fn Dump.is_idle(self, id: ThreadId) -> Bool {
   @threads.get(id) is some(thread) and thread.is_idle
 }
