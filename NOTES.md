@@ -17,7 +17,8 @@
 6. A filter only hides rows. It never changes a count, or keeps me from stepping to a holder.
 7. No line of a dump is skipped in silence. If one can't be read, I'm told which.
 8. A thread is marked "moved" exactly when its history shows at least one change, and each change
-   that's shown is a true difference between those two dumps.
+   that's shown is a true difference between the two dumps that were compared. A dump that has no
+   locks never shows a change of locks.
 9. Renaming threads never changes a mark.
 10. No accepted dump has a lock, a function or an offset with an unseen character at either end.
 11. Every line of a log that isn't blank is either used or listed as unread, and never both.
@@ -39,16 +40,18 @@
   that tie have deadlocks first, then threads, then unknown locks.
 - Groups go by functions alone, whatever the offsets. Threads with no recorded stack form one group.
 - A one-line summary of a stack leaves out the scheduler's frames at its top. Groups don't.
-- A thread is matched across dumps by its number. Another call, offset or lock means that it moved.
-  Another name doesn't, and each dump shows the name that it recorded. Nor does another order of its
-  `holds` and `wants` lines.
+- A thread is matched across dumps by its number. Another call or offset means that it moved, and so
+  does another lock if both dumps have locks. Another name doesn't, and each dump shows the name
+  that it recorded. Nor does another order of its `holds` and `wants` lines.
+- A dump has locks if any of its threads holds or wants one, even a thread with no stack. An unsure
+  lock doesn't count.
 - A dump that lacks a thread, or has no stack for it, isn't compared, and unless two others differ
   it's then marked "unclear". A group or a deadlock whose threads have different marks is "mixed".
-- In a thread's history, each dump that has a stack for it is compared with the nearest earlier one
-  that has. Under its "in dump N" row come `call K was X` and `call K is now Y`, for just the first
-  call that differs in function or offset. The innermost is call 1, the scheduler's frames count,
-  and a missing call is `(no call)`. Then come every `no longer holds L`, `now holds L`,
-  `no longer wants L` and `now wants L`, in that order, and each kind in byte order of the names.
+- In a thread's history, only a dump that has a stack for it shows changes. Under its "in dump N"
+  row come `call K was X` and `call K is now Y`, for just the first call that differs in function or
+  offset. The innermost is call 1, the scheduler's frames count, and a missing call is `(no call)`.
+  Then come every `no longer holds L`, `now holds L`, `no longer wants L` and `now wants L`, in that
+  order, and each kind in byte order of the names.
 - Those rows open nothing. They're the same under any filter, and in any dump that has the thread.
   In one that lacks it, its page says only that.
 - A filter keeps a group if one of its threads matches and isn't left out as idle, and a cause if it

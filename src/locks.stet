@@ -56,6 +56,12 @@ fn list_under(edit index: Index, locks: Set<Lock>, id: ThreadId) {
   }
 }
 
+pub fn Locks.is_empty(self) -> Bool {
+  claim result == not @dump.has_locks()
+
+  @holders.is_empty() and @waiters.is_empty()
+}
+
 pub fn Locks.holders_of(self, lock: Lock) -> Set<ThreadId> {
   // No holder is guessed, and none is left out.
   claim every id: ThreadId { result.has(id) == @dump.holds(id, lock) }

@@ -1,5 +1,5 @@
 // Compares a thread across several dumps of one freeze.
-import ./dump { Thread, ThreadId }
+import ./dump { Lock, Thread, ThreadId }
 import ./report { Report }
 
 pub table Motion | mark: Str | phrase: Str {
@@ -8,34 +8,54 @@ pub table Motion | mark: Str | phrase: Str {
   unclear        | "unclear" | "can't be compared"
 }
 
-// A dump that lacks the thread, or has no stack for it, says nothing about where it was.
-pub fn sighting(report: Report, id: ThreadId) -> read Thread? {
+// These are compared separately, since a dump can record a thread's calls and not its locks.
+pub type Aspect = calls | locks
+
+// A dump that lacks the thread, or has no stack for it, says nothing about it. One in which no
+// thread has a lock says nothing about its locks.
+pub fn sighting(report: Report, id: ThreadId, aspect: Aspect) -> read Thread? {
   thread = try report.locks.dump.threads.get(id)
-  if thread.calls.is_empty() { none } else { thread }
+  if thread.calls.is_empty() or (aspect == :locks and report.locks.is_empty()) { return none }
+  thread
 }
 
-pub spec fn shows(report: Report, id: ThreadId) -> Bool {
-  report.locks.dump.threads.get(id) is some(thread) and thread.calls.size > 0
+pub spec fn shows(report: Report, id: ThreadId, aspect: Aspect) -> Bool {
+  report.locks.dump.threads.get(id) is some(thread)
+    and thread.calls.size > 0
+    and (aspect == :calls or report.locks.dump.has_locks())
 }
 
-pub spec fn disagree(a: Report, b: Report, id: ThreadId) -> Bool {
-  shows(a, id) and shows(b, id) and differ(a.locks.dump.threads[id], b.locks.dump.threads[id])
+pub spec fn disagree(a: Report, b: Report, id: ThreadId, aspect: Aspect) -> Bool {
+  shows(a, id, aspect)
+    and shows(b, id, aspect)
+    and differ(a.locks.dump.threads[id], b.locks.dump.threads[id], aspect)
 }
 
-pub spec fn differ(a: Thread, b: Thread) -> Bool {
-  a.calls != b.calls or a.holds != b.holds or a.wants != b.wants
+pub spec fn differ(a: Thread, b: Thread, aspect: Aspect) -> Bool {
+  match aspect {
+    :calls => a.calls != b.calls
+    :locks => any lock: Lock {
+      a.holds.has(lock) != b.holds.has(lock) or a.wants.has(lock) != b.wants.has(lock)
+    }
+  }
+}
+
+pub spec fn any_disagree(reports: [Report], id: ThreadId, aspect: Aspect) -> Bool {
+  any a in reports {
+    any b in reports { disagree(a, b, id, aspect) }
+  }
 }
 
 // It moved if two dumps give it different calls, offsets or locks.
 pub spec fn has_moved(reports: [Report], id: ThreadId) -> Bool {
-  any a in reports {
-    any b in reports { disagree(a, b, id) }
-  }
+  any_disagree(reports, id, :calls) or any_disagree(reports, id, :locks)
 }
 
 // Otherwise it stayed put, but only if there are several dumps and all of them show it.
 pub spec fn has_stayed(reports: [Report], id: ThreadId) -> Bool {
-  not has_moved(reports, id) and reports.size >= 2 and every report in reports { shows(report, id) }
+  not has_moved(reports, id)
+    and reports.size >= 2
+    and every report in reports { shows(report, id, :calls) }
 }
 
 pub spec fn is_right(motion: Motion, reports: [Report], id: ThreadId) -> Bool {
@@ -45,24 +65,34 @@ pub spec fn is_right(motion: Motion, reports: [Report], id: ThreadId) -> Bool {
 pub fn motion_of(reports: [Report], id: ThreadId) -> Motion {
   claim is_right(result, reports, id)
 
-  seen = reports.filter_map(report => sighting(report, id))
-  if seen.any(thread => not is_in_same_place(thread, seen[0])) { return :moved }
+  if varies(reports, id, :calls) or varies(reports, id, :locks) { return :moved }
+  is_in_all = reports.all(report => sighting(report, id, :calls) is not none)
+  if reports.size >= 2 and is_in_all { :stayed } else { :unclear }
+}
+
+fn varies(reports: [Report], id: ThreadId, aspect: Aspect) -> Bool {
+  claim result == any_disagree(reports, id, aspect)
+
+  seen = reports.filter_map(report => sighting(report, id, aspect))
+  if seen.any(thread => not is_same(thread, seen[0], aspect)) { return true }
 
   prove every report in reports {
-    if shows(report, id) {
-      seen.size > 0 and not differ(report.locks.dump.threads[id], seen[0])
+    if shows(report, id, aspect) {
+      seen.size > 0 and not differ(report.locks.dump.threads[id], seen[0], aspect)
     }
   }
 
-  prove not has_moved(reports, id)
-  if seen.size >= 2 and seen.size == reports.size { :stayed } else { :unclear }
+  false
 }
 
 // Names aren't compared, since a kworker's shows its latest job.
-fn is_in_same_place(a: Thread, b: Thread) -> Bool {
-  claim result == not differ(a, b)
+fn is_same(a: Thread, b: Thread, aspect: Aspect) -> Bool {
+  claim result == not differ(a, b, aspect)
 
-  a.calls == b.calls and a.holds == b.holds and a.wants == b.wants
+  match aspect {
+    :calls => a.calls == b.calls
+    :locks => a.holds == b.holds and a.wants == b.wants
+  }
 }
 
 // The dumps have the same threads, with the same calls and locks, but under any names, idle or not,
@@ -87,10 +117,19 @@ pub proof fn names_are_ignored(first: [Report], second: [Report], id: ThreadId) 
   claim has_stayed(first, id) == has_stayed(second, id)
 
   prove every at in 0..first.size { is_renamed(first[at], second[at], id) }
-  prove every at in 0..first.size { shows(first[at], id) == shows(second[at], id) }
+  prove every at in 0..first.size {
+    shows(first[at], id, :calls) == shows(second[at], id, :calls)
+  }
+
+  prove every at in 0..first.size {
+    first[at].locks.dump.has_locks() == second[at].locks.dump.has_locks()
+  }
+
   prove every i in 0..first.size {
     every j in 0..first.size {
-      disagree(first[i], first[j], id) == disagree(second[i], second[j], id)
+      every aspect: Aspect {
+        disagree(first[i], first[j], id, aspect) == disagree(second[i], second[j], id, aspect)
+      }
     }
   }
 }

@@ -604,7 +604,7 @@ test "a thread has let go of a lock only if the later dump has some other" {
 test "a history's changes of locks skip a dump that has none" {
   log = expand("R; W; sysrq: Show State; TASKS; H(1,7); L(0,b0,B); H(1,9); L(0,a0,A)")
   expect rows_after("2", log) == ["1 9 t9 i2c_xfer stayed", "0 7 t7 waits for 9 t9 moved"]
-  expect history_after("2{down}\r", log) == [
+  expect rows_after("2{down}\r", log).last_items(6) == [
     "dumps moved",
     "in dump 1 waits for 9 t9",
     "in dump 2 __mutex_lock",
