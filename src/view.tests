@@ -480,6 +480,28 @@ test "locks in a log are told apart by their addresses" {
   expect rows_after("", expand(log)) == [cause]
 }
 
+test "a lock's holder is found under another number of its class, at the same address" {
+  log = "T(7); CT; C(down_read); T(9); CT; C(f); H(1,7); L(0,a0,s_umount#54); H(1,9)"
+  same = expand("{log}; L(0,a0,s_umount#41/1)")
+  expect rows_after("", same) == ["1 9 t9 f"]
+  expect rows_after("\r", same)[1] == "holds s_umount@a0 wanted by 1 thread"
+  expect rows_after("", expand("{log}; L(0,a8,s_umount#41/1)"))
+    == ["1 Unknown no recorded holder of s_umount@a0"]
+}
+
+test "a class loses just the one number that ends it, and only in a log" {
+  log = expand("T(7); CT; C(f); H(3,7); L(0,a0,A#2#3); L(1,b0,B#x); L(2,c0,C/1#2)")
+  expect rows_after("2\r", log)[1..4] == [
+    "holds A#2@a0 wanted by 0 threads",
+    "B#x@b0 wanted by 0 threads",
+    "C/1@c0 wanted by 0 threads",
+  ]
+
+  (wanted, held) = each(("A#1", "A#2"), ("A#1@a0", "A@a0"))
+  expect rows_after("", dumps_of(["thread 7; wants {wanted}; thread 9; holds {held}"]))
+    == ["1 Unknown no recorded holder of {wanted}"]
+}
+
 test "a thread with no stack is unsure of its last lock, and isn't blamed for it" {
   log = expand(
     "INFO: task t7:7 blocked for more than 120 seconds.; T(7); CT; C(__mutex_lock); "
