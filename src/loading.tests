@@ -11,14 +11,15 @@ type Entry =
   | task(Int, Text)  // the thread, and then its state
   | call_trace
   | call(Text)
-  | heading(Int, Int)  // the count, and then the thread
-  | lock(Int, Text)
+  | heading(Int, Int)      // the count, and then the thread
+  | lock(Int, Text, Text)  // the turn, the address, and how lockdep prints its class this time
   | show
   | noise
   | blank
 
 const functions = ["f", "g", "__mutex_lock", "down_read"]
 const states = ["D", "R", "S", "I", "SI"]
+const spellings = ["A", "A/1", "A/12", "A#2", "A#54", "A#2/1", "A#41/12"]
 const prefixes = ["", "<6>", "[ 1.5] ", "<4>[ 1.5][ T1] "]
 
 fn spell(entry: Entry) -> Text {
@@ -27,7 +28,7 @@ fn spell(entry: Entry) -> Text {
     :call_trace => "CT"
     :call(function) => "C({function})"
     :heading(count, id) => "H({count},{id})"
-    :lock(turn, address) => "L({turn},{address},A/{turn})"
+    :lock(turn, address, class) => "L({turn},{address},{class})"
     :show => "sysrq: Show State"
     :noise => "? down_read+0x1/0x2"
     :blank => ""
@@ -47,7 +48,9 @@ fn random_log(edit rng: random.Rng) -> List<Entry> {
     for id in 1..=4 {
       count = rng.below(4)
       if rng.below(5) > 0 { log.push(:heading(count, id)) }
-      for turn in 0..count { log.push(:lock(turn, "a{rng.below(4)}")) }
+      for turn in 0..count {
+        log.push(:lock(turn, "a{rng.below(4)}", spellings[rng.below(spellings.size)]))
+      }
     }
   }
 
@@ -86,7 +89,7 @@ fn model_under(log: [Entry], head: Int) -> List<Int> {
   for at in head + 1..log.size {
     if is_head(log[at]) { break }
     if log[head] is :heading(count, _) {
-      if log[at] is :lock(turn, _) and turn == used.size and turn < count { used.push(at) }
+      if log[at] is :lock(turn, _, _) and turn == used.size and turn < count { used.push(at) }
     } else if log[at] == :call_trace {
       if not used.is_empty() { break }
       used.push(at)
@@ -123,7 +126,7 @@ fn model_dump(log: [Entry]) -> Text {
     edit text = threads.get_or_insert(id, "thread {id} t{id}\n")
     for at in model_under(log, head) {
       if log[at] is :call(function) { text.add("at {function}+0x10/0x40\n") }
-      if log[at] is :lock(turn, address) and entry is :heading(count, _) {
+      if log[at] is :lock(turn, address, _) and entry is :heading(count, _) {
         keyword = if turn < count - 1 {
           "holds"
         } else if text.contains("mutex_lock") or text.contains("down_read") {

@@ -93,6 +93,25 @@ test "a lock is named by its class and its address, without a nesting level" {
     == :lock(10, "{name}@fF80")
 }
 
+// What a class is made of, which can look like the numbers that lockdep adds to it.
+table Piece | text: Str {
+  word      | "s_umount"
+  arrow     | "->"
+  hash      | "#"
+  slash     | "/"
+  digit     | "7"
+}
+
+test "a lock has one name, whichever numbers lockdep adds to its class" (
+  pieces: List<Piece>,
+  version: u32?,
+  level: u32?,
+) {
+  class = pieces.map(piece => piece.text).join("") + each("key", "key2", "#", "/", ")")
+  added = (version.map(number => "#{number}") else "") + (level.map(number => "/{number}") else "")
+  expect meaning("#0: a0 ({class}{added})\{") == :lock(0, "{class}@a0")
+}
+
 test "a lock needs a number, an address and a class" {
   expect meaning(
     each(
