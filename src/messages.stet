@@ -104,14 +104,16 @@ fn read_lock(text: [u8]) -> Message? {
   (class, some(_)) = named.cut_bytes(`){`) else return none
   if not is_run_of(address, hex_digits) { return none }
 
-  spelling = concat([without_nesting_level(class), "@", address])
+  // Lockdep can print one lock as `A#54` for one thread and as `A#41/1` for another.
+  spelling = concat([without_number(without_number(class, '/'), '#'), "@", address])
   lock = parse.read_name(spelling) catch _ { return none }
   :lock(try number.parse_digits(10), lock)
 }
 
-fn without_nesting_level(class: [u8]) -> [u8] {
-  (before, level) = class.cut_last('/')
-  if level is some(number) and is_run_of(number, digits) { before } else { class }
+// Takes the sign and its digits off the end, if they're there.
+fn without_number(class: [u8], sign: u8) -> [u8] {
+  (before, after) = class.cut_last(sign)
+  if after is some(number) and is_run_of(number, digits) { before } else { class }
 }
 
 // Reads `FUNCTION+0xHEX/0xHEX …`, which is split just as it would be after `at`.

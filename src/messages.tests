@@ -79,15 +79,18 @@ test "a lock heading gives a number, a name and a count" {
   ) == :other
 }
 
-test "a lock is named by its class and its address, without a nesting level" {
+test "a lock is named by its class and its address, without the numbers that end the class" {
   (class, name) = each(
     ("(wq_completion)events", "(wq_completion)events"),
     ("(work_completion)(&(&a->w)->work)", "(work_completion)(&(&a->w)->work)"),
     ("&ts->mutex/1", "&ts->mutex"),
-    ("&type->i_mutex_key#3/12", "&type->i_mutex_key#3"),
+    ("&type->i_mutex_key#3/12", "&type->i_mutex_key"),
     ("a/1/2", "a/1"),
     ("a/1b", "a/1b"),
     ("a/", "a/"),
+    ("a#1#2/3", "a#1"),
+    ("a#1/2/3", "a#1/2"),
+    ("a#1b", "a#1b"),
   )
   expect meaning(" #10: fF80 ({class})\{+.+.}-\{3:3}, at: f+0x1/0x2 (g)\{")
     == :lock(10, "{name}@fF80")
