@@ -5,6 +5,7 @@
 //   C(f)       a call of f
 //   H(2,7)     a heading for the 2 locks of thread 7
 //   L(0,a0,A)  lock number 0, whose address is a0 and whose class is A
+//   DROP       the console's notice that it dropped 3 messages
 // These stand for several:
 //   TASKS      the stacks of thread 7, which is waiting for a mutex, and of thread 9, which isn't
 //   LOCKS      the same lock under a heading for each of them
@@ -18,6 +19,7 @@ pub fn expand(log: Str) -> Text {
 fn expand_line(line: Str) -> Text {
   match line {
     "CT" => return "Call trace:"
+    "DROP" => return "** 3 printk messages dropped **"
     "TASKS" => return expand("T(7); CT; C(__mutex_lock); T(9); CT; C(i2c_xfer)")
     "LOCKS" => return expand("H(1,7); L(0,a0,A); H(1,9); L(0,a0,A)")
     "W" => return expand("sysrq: Show Blocked State; TASKS")

@@ -561,6 +561,27 @@ test "a lock that's out of turn is unread, and makes no wait" {
   expect unread_numbers(log) == "9 10 13 14 15"
 }
 
+test "a lock after dropped messages is unread, and makes no deadlock" {
+  log = expand("T(7); CT; C(__mutex_lock); H(2,7); L(0,a0,A); DROP; L(1,a0,A)")
+  expect rows_after("", log) == ["No thread is recorded as waiting for a lock."]
+  expect rows_after("2\r", log)[..2]
+    == ["waits for no recorded lock", "holds A@a0 wanted by 0 threads"]
+  expect unread_numbers(log) == "6 7"
+}
+
+test "dropped messages end a stack or the search for one, and begin no dump" {
+  log = expand("T(7); CT; C(f); DROP; C(__mutex_lock); T(9); DROP; CT; C(g); H(1,7); L(0,a0,A)")
+  expect lines_after("", log)[0] == "dump:1 2 threads in 2 groups"
+  expect rows_after("2", log) == ["0 7 t7 f", "0 9 t9 (no stack recorded)"]
+  expect rows_after("2\r", log) == [
+    "waits for no recorded lock",
+    "holds A@a0 wanted by 0 threads",
+    "group 1 thread with this stack",
+    "stack f+0x10/0x40",
+  ]
+  expect unread_numbers(log) == "4 5 7 8 9"
+}
+
 // Returns how the heading names each of three dumps.
 fn three_names(log: [u8]) -> List<Text> {
   ["", "]", "]]"].map(keys => lines_after(keys, log)[0].split(' ').list()[..5].join(" "))
