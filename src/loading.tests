@@ -14,6 +14,7 @@ type Entry =
   | heading(Int, Int)      // the count, and then the thread
   | lock(Int, Text, Text)  // the turn, the address, and how lockdep prints its class this time
   | show
+  | dropped
   | noise
   | blank
 
@@ -30,6 +31,7 @@ fn spell(entry: Entry) -> Text {
     :heading(count, id) => "H({count},{id})"
     :lock(turn, address, class) => "L({turn},{address},{class})"
     :show => "sysrq: Show State"
+    :dropped => "DROP"
     :noise => "? down_read+0x1/0x2"
     :blank => ""
   })
@@ -55,8 +57,8 @@ fn random_log(edit rng: random.Rng) -> List<Entry> {
   }
 
   for _ in 0..rng.below(20) {
-    strays: List<Entry> = [:show, :noise, :blank, log[rng.below(log.size)]]
-    log.insert(rng.below(log.size + 1), strays[rng.below(4)])
+    strays: List<Entry> = [:show, :dropped, :noise, :blank, log[rng.below(log.size)]]
+    log.insert(rng.below(log.size + 1), strays[rng.below(strays.size)])
   }
 
   log
@@ -87,7 +89,7 @@ fn model_starts(log: [Entry]) -> List<Int> {
 fn model_under(log: [Entry], head: Int) -> List<Int> {
   var used = List<Int>()
   for at in head + 1..log.size {
-    if is_head(log[at]) { break }
+    if is_head(log[at]) or log[at] == :dropped { break }
     if log[head] is :heading(count, _) {
       if log[at] is :lock(turn, _, _) and turn == used.size and turn < count { used.push(at) }
     } else if log[at] == :call_trace {

@@ -12,6 +12,7 @@ pub type Message =
   | heading(ThreadId, Text, Int)  // with the number of locks that it announces
   | lock(Int, Lock)               // with its number in the list
   | show                          // starts with `sysrq: Show`
+  | dropped                       // starts with `** N printk messages dropped **`
   | other
 
 // `text` is what follows the prefix.
@@ -49,6 +50,9 @@ fn read_line(line: [u8]) -> Line {
   text = without_prefix(line).trim()
   if text.is_empty() { return Line { text, message: :blank } }
 
+  // Lines were lost here, even if the rest of this one can't be read.
+  if announces_drop(text) { return Line { text, message: :dropped } }
+
   // What follows a carriage return may be a line of its own.
   Line { text, message: if line.trim().has('\r') { :other } else { read_message(text) } }
 }
@@ -63,6 +67,12 @@ fn without_prefix(line: [u8]) -> [u8] {
 
   while rest.trim_start().starts_with("[") and rest.cut(']').1 is some(after) { rest = after }
   rest.trim_start()
+}
+
+fn announces_drop(text: [u8]) -> Bool {
+  text.strip_prefix("** ") is some(rest)
+    and rest.cut_bytes(" printk messages dropped **") is (count, some(_))
+    and is_run_of(count, digits)
 }
 
 fn read_message(text: [u8]) -> Message {

@@ -153,6 +153,25 @@ test "a trace's heading has its line to itself, and SysRq's only has to start on
   expect meaning(each("sysrq: Show State", "sysrq: Show Blocked State")) == :show
 }
 
+test "a notice of dropped messages only has to start its line" (count: u64, rest: List<u8>) {
+  notice = "** {count}{each("", "9".repeat(20))} printk messages dropped **"
+  after = each("", " task:a state:D pid:7", "\rx")
+  expect meaning(concat([each("", "<6>[ 1.5] ", "[1\r2]"), notice, after, rest])) == :dropped
+}
+
+test "a notice of dropped messages needs its count and all of its words" {
+  expect meaning(
+    each(
+      "**  printk messages dropped **",
+      "** -3 printk messages dropped **",
+      "** 3x printk messages dropped **",
+      "** 3 printk messages dropped",
+      "3 printk messages dropped **",
+      "x ** 3 printk messages dropped **",
+    )
+  ) == :other
+}
+
 // Each has an underscore where a stray byte goes.
 const damageable = [
   "task:a state:D_ pid:7",

@@ -41,10 +41,14 @@ pub fn gather(lines: [Line]) -> (List<Section>, List<Unread>) {
   claim usage.are_sections(result.0, lines, lines.size)
   claim if messages.have_clean_names(lines) { have_clean_names(result.0) }
 
+  // The harm: a thread gets a call or a lock from beyond lost lines, which may be another thread's.
+  claim usage.span_no_drop(result.0, lines, lines.size)
+
   var sections = List<Section>(), unread = List<Unread>(), follows_show = false
   for at, line in lines {
     invariant usage.are_unread(unread, lines, at)
     invariant usage.are_sections(sections, lines, at)
+    invariant usage.span_no_drop(sections, lines, at)
     invariant follows_show == usage.follows_show(lines, at)
     invariant usage.is_current(sections, lines, at)
     invariant if messages.have_clean_names(lines) { have_clean_names(sections) }
@@ -61,7 +65,7 @@ pub fn gather(lines: [Line]) -> (List<Section>, List<Unread>) {
         sections.push(Section { number, id, name, follows_show, body: :locks(Listing { count }) })
         follows_show = false
       }
-      :call_trace | :call(_) | :lock(_, _) | :other => {
+      :call_trace | :call(_) | :lock(_, _) | :dropped | :other => {
         is_used = not sections.is_empty() and sections[sections.size - 1].body.add(line.message)
         prove is_used == usage.is_used(lines, at)
         if not is_used { unread.push(Unread { number, text: line.text.utf8_lossy() }) }

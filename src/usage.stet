@@ -1,7 +1,7 @@
 // Which lines of a log are used, and for what, in the terms of README.md. Only claims use this.
 // Positions count from 0, and each term is about the lines before `end`.
 import ./dump { Call, Lock }
-import ./messages { Line }
+import ./messages { Line, Message }
 import ./sections { Section, Unread }
 
 spec fn is_head(line: Line) -> Bool { line.message is :task(_, _, _) | :heading(_, _, _) }
@@ -47,7 +47,7 @@ pub spec fn is_used(lines: [Line], at: Int) -> Bool {
     :call(_) => head is some(:task(_, _, _)) and count_traces(lines, at) == 1
     :lock(turn, _) =>
       head is some(:heading(_, _, count)) and turn == next_turn(lines, at) and turn < count
-    :blank | :other => false
+    :blank | :dropped | :other => false
   }
 }
 
@@ -108,6 +108,30 @@ spec fn locks_under(lines: [Line], head: Int, end: Int) -> List<Lock> {
   } else {
     before
   }
+}
+
+// If messages were dropped after a section began, all of its calls or locks are from before that.
+pub spec fn span_no_drop(found: [Section], lines: [Line], end: Int) -> Bool {
+  every section in found {
+    every drop in section.number..end {
+      if says(lines, drop, :dropped) { is_all_before(section, lines, drop) }
+    }
+  }
+}
+
+spec fn is_all_before(section: Section, lines: [Line], end: Int) -> Bool {
+  match section.body {
+    :stack(trace) => every call in trace.calls {
+      any at in section.number..end { says(lines, at, :call(call)) }
+    }
+    :locks(listing) => every turn, lock in listing.locks {
+      any at in section.number..end { says(lines, at, :lock(turn, lock)) }
+    }
+  }
+}
+
+spec fn says(lines: [Line], at: Int, message: Message) -> Bool {
+  lines.get(at) is some(line) and line.message == message
 }
 
 // The last section is the one that the next line would join, and it knows how far it has got.
