@@ -28,6 +28,7 @@
 14. A thread is taken for idle only by its own task line, in the dump that I'm looking at.
 15. With the idle threads brought back, every list has just the rows that it would have if no thread
     were idle.
+16. No stack or list of locks has lines from both sides of an announced drop of messages.
 
 ## Other rules
 - A lock can have several holders, as a read lock does, and a waiter waits for all of them. A thread
@@ -69,6 +70,8 @@
   threads' names and comments aren't checked for them.
 - No line makes a log be refused. One that would be, for its UTF-8, a carriage return or an unseen
   edge, is unread and has no other effect. So is one with a number that's too large for 63 bits.
+- A notice of dropped messages is the exception: it counts whatever else is on its line, and however
+  large its number. Nothing after it on that line is read, even a task line.
 - A file whose only task lines and lock headings are unread like that isn't a log, and is refused.
 - In a log's prefix, tabs count as spaces, a group ends at its first `]`, and bad UTF-8 is ignored.
   A carriage return there still makes the line unread. A byte-order mark, and white space at the end

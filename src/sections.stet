@@ -44,12 +44,14 @@ pub fn gather(lines: [Line]) -> (List<Section>, List<Unread>) {
   // The harm: a thread gets a call or a lock from beyond lost lines, which may be another thread's.
   claim usage.span_no_drop(result.0, lines, lines.size)
 
-  var sections = List<Section>(), unread = List<Unread>(), follows_show = false
+  // `is_open` says whether lines can still join the last section.
+  var sections = List<Section>(), unread = List<Unread>(), follows_show = false, is_open = false
   for at, line in lines {
     invariant usage.are_unread(unread, lines, at)
     invariant usage.are_sections(sections, lines, at)
     invariant usage.span_no_drop(sections, lines, at)
     invariant follows_show == usage.follows_show(lines, at)
+    invariant is_open == (sections.size > 0 and not usage.follows_drop(lines, at))
     invariant usage.is_current(sections, lines, at)
     invariant if messages.have_clean_names(lines) { have_clean_names(sections) }
 
@@ -59,14 +61,15 @@ pub fn gather(lines: [Line]) -> (List<Section>, List<Unread>) {
       :show => follows_show = true
       :task(id, name, is_idle) => {
         sections.push(Section { number, id, name, follows_show, body: :stack(Trace { is_idle }) })
-        follows_show = false
+        (follows_show, is_open) = (false, true)
       }
       :heading(id, name, count) => {
         sections.push(Section { number, id, name, follows_show, body: :locks(Listing { count }) })
-        follows_show = false
+        (follows_show, is_open) = (false, true)
       }
       :call_trace | :call(_) | :lock(_, _) | :dropped | :other => {
-        is_used = not sections.is_empty() and sections[sections.size - 1].body.add(line.message)
+        if line.message == :dropped { is_open = false }
+        is_used = is_open and sections[sections.size - 1].body.add(line.message)
         prove is_used == usage.is_used(lines, at)
         if not is_used { unread.push(Unread { number, text: line.text.utf8_lossy() }) }
       }

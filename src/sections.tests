@@ -45,6 +45,13 @@ test "SysRq's line is used, and ends neither a stack nor a list of locks" {
     == (["f", "A@a0"], [])
 }
 
+test "dropped messages end a stack or a list of locks, until the next task line or lock heading" {
+  expect outline("T(7); CT; C(f); DROP; sysrq: Show Regs; CT; C(g); T(9); CT; C(h)")
+    == (["f", "h"], [4, 6, 7])
+  expect outline("DROP; H(2,7); DROP; L(0,a0,A); DROP; H(1,9); L(0,b0,B)")
+    == (["", "B@b0"], [1, 3, 4, 5])
+}
+
 test "an unread line keeps its text after the prefix" {
   log = concat(["\n<4>[ 1.0][ T455]  healthd:  l=57 \r\n", [0xff]])
   expect gather(messages.read_lines(log)).1

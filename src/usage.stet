@@ -1,7 +1,7 @@
 // Which lines of a log are used, and for what, in the terms of README.md. Only claims use this.
 // Positions count from 0, and each term is about the lines before `end`.
 import ./dump { Call, Lock }
-import ./messages { Line, Message }
+import ./messages { Line }
 import ./sections { Section, Unread }
 
 spec fn is_head(line: Line) -> Bool { line.message is :task(_, _, _) | :heading(_, _, _) }
@@ -38,9 +38,21 @@ pub spec fn follows_show(lines: [Line], end: Int) -> Bool {
   not is_head(line) and (line.message == :show or follows_show(lines, end - 1))
 }
 
+spec fn is_drop(lines: [Line], at: Int) -> Bool { lines.get(at)?.message == :dropped }
+
+// Messages were dropped since the last task line or lock heading.
+pub spec fn follows_drop(lines: [Line], end: Int) -> Bool {
+  claim if not result and end <= lines.size {
+    every at in last_head(lines, end) + 1..end { not is_drop(lines, at) }
+  }
+
+  line = lines.get(end - 1) else return false
+  not is_head(line) and (line.message == :dropped or follows_drop(lines, end - 1))
+}
+
 pub spec fn is_used(lines: [Line], at: Int) -> Bool {
   line = lines.get(at) else return false
-  head = lines.get(last_head(lines, at))?.message
+  head = if follows_drop(lines, at) { none } else { lines.get(last_head(lines, at))?.message }
   match line.message {
     :task(_, _, _) | :heading(_, _, _) | :show => true
     :call_trace => head is some(:task(_, _, _)) and count_traces(lines, at) == 0
@@ -110,37 +122,23 @@ spec fn locks_under(lines: [Line], head: Int, end: Int) -> List<Lock> {
   }
 }
 
-// If messages were dropped after a section began, all of its calls or locks are from before that.
+// If messages were dropped after a section began, it's just as it would be if the log ended there.
 pub spec fn span_no_drop(found: [Section], lines: [Line], end: Int) -> Bool {
   every section in found {
-    every drop in section.number..end {
-      if says(lines, drop, :dropped) { is_all_before(section, lines, drop) }
+    every at in section.number..end {
+      if is_drop(lines, at) { is_section(section, lines, at) }
     }
   }
 }
 
-spec fn is_all_before(section: Section, lines: [Line], end: Int) -> Bool {
-  match section.body {
-    :stack(trace) => every call in trace.calls {
-      any at in section.number..end { says(lines, at, :call(call)) }
-    }
-    :locks(listing) => every turn, lock in listing.locks {
-      any at in section.number..end { says(lines, at, :lock(turn, lock)) }
-    }
-  }
-}
-
-spec fn says(lines: [Line], at: Int, message: Message) -> Bool {
-  lines.get(at) is some(line) and line.message == message
-}
-
-// The last section is the one that the next line would join, and it knows how far it has got.
+// The last section is the one that the next line would join. Until a drop, it knows how far it has
+// got.
 pub spec fn is_current(found: [Section], lines: [Line], end: Int) -> Bool {
   last = found.last() else return last_head(lines, end) == -1
   last.number - 1 == last_head(lines, end)
     and (every at in 0..found.size - 1 { found[at].number < last.number })
-    and match last.body {
+    and (follows_drop(lines, end) or match last.body {
       :stack(trace) => trace.seen == count_traces(lines, end)
       :locks(listing) => listing.locks.size == min(next_turn(lines, end), listing.count)
-    }
+    })
 }
