@@ -662,6 +662,39 @@ test "a lock that's only unsure doesn't make a dump one that has locks" {
     == ["1 9 t9 i2c_xfer stayed", "0 7 t7 waits for 9 t9 stayed"]
 }
 
+const both_stayed: List<Text> = ["1 9 t9 i2c_xfer stayed", "0 7 t7 waits for 9 t9 stayed"]
+const both_unclear: List<Text> = ["1 9 t9 i2c_xfer unclear", "0 7 t7 waits for 9 t9 unclear"]
+
+test "a warning's list of locks isn't opened on, and doesn't keep threads from staying put" {
+  log = expand("WARNING: suspicious RCU usage; H(1,1); L(0,c0,C); R; R")
+  expect lines_after("", log)[0].starts_with("Dump 2 of 3 ")
+  expect rows_after("", log) == ["1 9 t9 i2c_xfer stayed"]
+  expect rows_after("2", log) == both_stayed
+  expect history_after("\r", log)
+    == ["dumps stayed put", "in dump 1 (not there)", "in dump 2 i2c_xfer", "in dump 3 i2c_xfer"]
+  expect lines_after("[", log)[0].starts_with("Dump 1 of 3 ")
+  expect rows_after("[2", log) == ["0 1 t1 (no stack recorded) unclear"]
+}
+
+test "a dump with no stacks counts neither against staying put nor for it" {
+  log = "R; sysrq: Show Locks Held; LOCKS"
+  expect lines_after("", expand("{log}; R"))[0].starts_with("Dump 1 of 3 ")
+  expect rows_after("2", expand("{log}; R")) == both_stayed
+  expect rows_after("2", expand(log)) == both_unclear
+}
+
+test "a dump that has a stack, and lacks a thread, still leaves it unclear" {
+  expect rows_after("2", expand("R; R; T(8); CT; C(g)")) == both_unclear
+}
+
+test "it opens on the first dump that has a stack, or on the first if none has" {
+  (dumps, number) = each(
+    ("thread 1; holds L\x0cthread 1\x0cthread 1; thread 2; at f\x0cthread 1; at f", 3),
+    ("thread 1\x0cthread 1; holds L", 1),
+  )
+  expect lines_after("", dumps.replace(";", "\n"))[0].starts_with("Dump {number} of ")
+}
+
 test "the fourth tab doesn't keep the heading from naming each filter" (
   length: u8,
   columns: Columns,
