@@ -29,6 +29,11 @@ pub fn App.new(take freeze: Freeze) -> App {
   claim result.dump_at == 0 and result.page == :causes and not result.filter.is_on()
   claim not result.filter.shows_idle
 
+  // The harm: the first screen is of a dump that has no stacks, though another has some.
+  claim if any report in freeze.reports { report.locks.dump.has_stacks() } {
+    result.report().locks.dump.has_stacks()
+  }
+
   sheet = pages.sheet_for(freeze, 0, :causes, Filter {})
   var app = App { freeze: Frozen.of(freeze), sheet: Frozen.of(sheet) }
   app.select(0)

@@ -43,9 +43,14 @@ fn model_lock_changes(before: Lines, after: Lines) -> List<Text> {
 // `others` has the lines that each dump has below `thread 8`.
 fn model_history(dumps: [Lines], others: [Lines]) -> List<Text> {
   var history = List<Text>(), with_stacks = List<Lines>(), with_locks = List<Lines>()
+  var is_missed = false
   for at, lines in dumps {
     history.push("in dump {at + 1}")
-    if calls_in(lines).is_empty() { continue }
+    if calls_in(lines).is_empty() {
+      if not calls_in(others[at]).is_empty() { is_missed = true }
+      continue
+    }
+
     if with_stacks.last() is some(before) { history += model_call_changes(before, lines) }
     with_stacks.push(lines)
 
@@ -54,7 +59,7 @@ fn model_history(dumps: [Lines], others: [Lines]) -> List<Text> {
     with_locks.push(lines)
   }
 
-  unmoved = if with_stacks.size == dumps.size { "stayed put" } else { "can't be compared" }
+  unmoved = if with_stacks.size >= 2 and not is_missed { "stayed put" } else { "can't be compared" }
   history.insert(0, if history.size > dumps.size { "moved" } else { unmoved })
   history
 }
@@ -95,8 +100,7 @@ fn written(heading: Str, lines: Lines) -> Text {
   "{heading}\n" + lines.map(line => "{line.0} {line.1}\n").join("")
 }
 
-test "a history is the model's, whatever the thread is called" (seed: u64, edits: List<Edit>) {
-  set_time_limit(120s)
+fn expect_history_of_model(seed: u64, edits: [Edit]) {
   var rng = random.new(seed)
   usual = edited([], :start_over, edit rng)
   var dumps = edits.map(how => edited(usual, how, edit rng))
@@ -116,4 +120,15 @@ test "a history is the model's, whatever the thread is called" (seed: u64, edits
     expect shown[start..].map(row => "{row.subject.trim()}") == expected
     expect shown[start..].all(row => row.link is none)
   }
+}
+
+test "a history is the model's, whatever the thread is called" (seed: u64, edits: List<Edit>) {
+  set_time_limit(120s)
+  expect_history_of_model(seed, edits)
+}
+
+// Over many dumps a thread nearly always moves, so the test above seldom has one that stayed put.
+test "a history is the model's after any three edits" {
+  edits = [each(Edit.all), each(Edit.all), each(Edit.all)]
+  for seed in 0..4 { expect_history_of_model(u64(seed), edits) }
 }

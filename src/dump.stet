@@ -46,6 +46,11 @@ pub spec fn Dump.is_unsure(self, id: ThreadId, lock: Lock) -> Bool {
   @threads.get(id) is some(thread) and thread.unsure == lock
 }
 
+// A dump with none, as from SysRq-d or a lockdep warning, says nothing about who stayed put.
+pub spec fn Dump.has_stacks(self) -> Bool {
+  any id: ThreadId { @threads.get(id) is some(thread) and thread.calls.size > 0 }
+}
+
 // Some thread holds or wants a lock. A dump with none, as from SysRq-w, says nothing about locks.
 pub spec fn Dump.has_locks(self) -> Bool {
   any id: ThreadId, lock: Lock { @holds(id, lock) or @wants(id, lock) }

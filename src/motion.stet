@@ -95,6 +95,18 @@ fn is_same(a: Thread, b: Thread, aspect: Aspect) -> Bool {
   }
 }
 
+// The harm: a stray list of locks, anywhere among the dumps, changes who stayed put or moved.
+pub proof fn stackless_dump_is_ignored(
+  before: [Report],
+  added: Report,
+  after: [Report],
+  id: ThreadId,
+) {
+  require not added.locks.dump.has_stacks()
+  claim has_moved(before + [added] + after, id) == has_moved(before + after, id)
+  claim has_stayed(before + [added] + after, id) == has_stayed(before + after, id)
+}
+
 // The dumps have the same threads, with the same calls and locks, but under any names, idle or not,
 // and whatever locks they're unsure of.
 pub spec fn are_renamed(first: [Report], second: [Report]) -> Bool {
