@@ -13,7 +13,9 @@
 2. Every thread belongs to exactly one group, with all the threads that have its stack and no others.
 3. A lock with no recorded holder ends the chain as unknown. Nobody is blamed for it on a guess.
 4. A thread's rank counts each other thread that waits behind it, directly or not, exactly once.
-5. A thread is said to have stayed put only if every dump shows it in the same place.
+5. A thread is said to have stayed put only if at least two dumps have stacks, and each of those
+   shows it in the same place. Adding a dump that has no stacks never changes whether a thread
+   stayed or moved.
 6. A filter only hides rows. It never changes a count, or keeps me from stepping to a holder.
 7. No line of a dump is skipped in silence. If one can't be read, I'm told which.
 8. A thread is marked "moved" exactly when its history shows at least one change, and each change
@@ -46,8 +48,8 @@
   that it recorded. Nor does another order of its `holds` and `wants` lines.
 - A dump has locks if any of its threads holds or wants one, even a thread with no stack. An unsure
   lock doesn't count.
-- A dump that lacks a thread, or has no stack for it, isn't compared, and unless two others differ
-  it's then marked "unclear". A group or a deadlock whose threads have different marks is "mixed".
+- A dump that lacks a thread, or has no stack for it, isn't compared. A thread that neither stayed
+  nor moved is "unclear", and a group or a deadlock whose threads have different marks is "mixed".
 - In a thread's history, only a dump that has a stack for it shows changes. Under its "in dump N"
   row come `call K was X` and `call K is now Y`, for just the first call that differs in function or
   offset. The innermost is call 1, the scheduler's frames count, and a missing call is `(no call)`.

@@ -11,7 +11,7 @@ type Visit { page: Page, selected: Size = 0, link: Page? = none }
 // The state is copied for each key, so its large parts are Frozen.
 pub type App {
   pub readonly freeze: Frozen<Freeze>,
-  pub readonly dump_at: Size = 0,
+  pub readonly dump_at: Size,
   pub readonly filter: Filter = Filter {},
   pub readonly page: Page = :causes,
   pub readonly sheet: Frozen<Sheet>,
@@ -26,16 +26,21 @@ pub type App {
 
 pub fn App.new(take freeze: Freeze) -> App {
   claim identical(result.freeze.reports, freeze.reports)
-  claim result.dump_at == 0 and result.page == :causes and not result.filter.is_on()
+  claim result.page == :causes and not result.filter.is_on()
   claim not result.filter.shows_idle
+
+  // It opens on the first dump that has a stack, or on the first if none has.
+  claim every earlier in freeze.reports[..result.dump_at] { not earlier.locks.dump.has_stacks() }
+  claim result.dump_at == 0 or result.report().locks.dump.has_stacks()
 
   // The harm: the first screen is of a dump that has no stacks, though another has some.
   claim if any report in freeze.reports { report.locks.dump.has_stacks() } {
     result.report().locks.dump.has_stacks()
   }
 
-  sheet = pages.sheet_for(freeze, 0, :causes, Filter {})
-  var app = App { freeze: Frozen.of(freeze), sheet: Frozen.of(sheet) }
+  dump_at = freeze.reports.find_where(report => report.has_stacks) else 0
+  sheet = pages.sheet_for(freeze, dump_at, :causes, Filter {})
+  var app = App { freeze: Frozen.of(freeze), dump_at, sheet: Frozen.of(sheet) }
   app.select(0)
   app
 }

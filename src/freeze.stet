@@ -59,10 +59,14 @@ pub fn Freeze.mark(self, ids: [ThreadId]) -> Str {
   // The harm: she passes over a group as stuck, though some dump has one of its threads elsewhere.
   claim if result == "stayed" {
     every id in ids {
-      every report in @reports {
-        report.locks.dump.threads.get(id) is some(thread)
-          and @reports[0].locks.dump.threads.get(id) is some(first)
-          and thread.calls == first.calls
+      every a in @reports {
+        every b in @reports {
+          if a.locks.dump.has_stacks() and b.locks.dump.has_stacks() {
+            a.locks.dump.threads.get(id) is some(in_a)
+              and b.locks.dump.threads.get(id) is some(in_b)
+              and in_a.calls == in_b.calls
+          }
+        }
       }
     }
   }

@@ -51,11 +51,13 @@ pub spec fn has_moved(reports: [Report], id: ThreadId) -> Bool {
   any_disagree(reports, id, :calls) or any_disagree(reports, id, :locks)
 }
 
-// Otherwise it stayed put, but only if there are several dumps and all of them show it.
+// Otherwise it stayed put, but only if several dumps have stacks and all of those show it.
 pub spec fn has_stayed(reports: [Report], id: ThreadId) -> Bool {
   not has_moved(reports, id)
-    and reports.size >= 2
-    and every report in reports { shows(report, id, :calls) }
+    and reports.count(report => report.has_stacks) >= 2
+    and every report in reports {
+      if report.locks.dump.has_stacks() { shows(report, id, :calls) }
+    }
 }
 
 pub spec fn is_right(motion: Motion, reports: [Report], id: ThreadId) -> Bool {
@@ -66,8 +68,11 @@ pub fn motion_of(reports: [Report], id: ThreadId) -> Motion {
   claim is_right(result, reports, id)
 
   if varies(reports, id, :calls) or varies(reports, id, :locks) { return :moved }
-  is_in_all = reports.all(report => sighting(report, id, :calls) is not none)
-  if reports.size >= 2 and is_in_all { :stayed } else { :unclear }
+  if reports.any(report => report.has_stacks and sighting(report, id, :calls) is none) {
+    return :unclear
+  }
+
+  if reports.count(report => report.has_stacks) >= 2 { :stayed } else { :unclear }
 }
 
 fn varies(reports: [Report], id: ThreadId, aspect: Aspect) -> Bool {

@@ -29,10 +29,18 @@ test "a thread that left and came back moved" {
 }
 
 test "a dump that doesn't show the thread leaves it unclear, unless the others differ" {
-  blind = each("thread 2\nat f", "thread 1 a")
+  blind = each("thread 2\nat f", "thread 1 a\nthread 2\nat f")
   expect motion_in([waiting, blind, waiting]) == :unclear
   expect motion_in([blind, blind]) == :unclear
   expect motion_in([blind, waiting, "thread 1 a\nat h"]) == :moved
+}
+
+test "a dump with no stacks is passed over, whatever locks it gives the thread" {
+  stackless = each("thread 1 a", "thread 1 a\nholds w", "thread 2")
+  expect motion_in([waiting, stackless, waiting]) == :stayed
+  expect motion_in([waiting, stackless]) == :unclear
+  expect motion_in([stackless, stackless]) == :unclear
+  expect motion_in([stackless, waiting, "thread 1 a\nat h"]) == :moved
 }
 
 test "one dump can't show that a thread stayed put" { expect motion_in([waiting]) == :unclear }

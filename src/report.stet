@@ -13,6 +13,7 @@ pub type Report {
   pub readonly ranks: List<Rank>,
   pub readonly findings: List<Finding>,
   pub readonly idle_count: Size,
+  pub readonly has_stacks: Bool,
 
   // If the dump is from a log, the unread lines of that whole file, which its other dumps share.
   pub readonly unread: Frozen<List<Unread>>?,
@@ -27,6 +28,7 @@ pub type Report {
   claim causes.are_right(@findings, @locks.dump)
   claim causes.have_right_counts(@findings, @locks)
   claim @idle_count == @locks.dump.threads.values().count(thread => thread.is_idle)
+  claim @has_stacks == @locks.dump.has_stacks()
 
 pub fn Report.new(name: Str, take dump: Dump, take unread: Frozen<List<Unread>>? = none) -> Report {
   claim identical(result.locks.dump, dump) and result.name == name and result.unread == unread
@@ -38,6 +40,7 @@ pub fn Report.new(name: Str, take dump: Dump, take unread: Frozen<List<Unread>>?
     ranks: ranking.rank_threads(locks),
     findings: causes.rank_causes(locks),
     idle_count: locks.dump.threads.count((_, thread) => thread.is_idle),
+    has_stacks: locks.dump.threads.any((_, thread) => not thread.calls.is_empty()),
     locks,
     unread,
   }
