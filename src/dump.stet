@@ -16,8 +16,8 @@ pub data Thread {
   calls: List<Call> = [],  // The innermost call comes first.
   holds: Set<Lock> = Set(),
   wants: Set<Lock> = Set(),
-  unsure: Lock? = none,   // A lock that it may hold or may be waiting for. It counts as neither.
-  is_idle: Bool = false,  // Its task line in a log has the state S or I.
+  unsure: Lock? = none,     // A lock that it may hold or may be waiting for. It counts as neither.
+  is_asleep: Bool = false,  // Its task line in a log has the state S or I.
 }
 
 // The functions of a thread's calls, without their offsets.
@@ -57,7 +57,7 @@ pub spec fn Dump.has_locks(self) -> Bool {
 }
 
 pub spec fn Dump.is_idle(self, id: ThreadId) -> Bool {
-  @threads.get(id) is some(thread) and thread.is_idle
+  @threads.get(id) is some(thread) and thread.is_asleep
 }
 
 pub spec fn Dump.waits_for(self, waiter: ThreadId, holder: ThreadId) -> Bool {
@@ -106,12 +106,12 @@ pub spec fn Dump.is_unknown(self, lock: Lock) -> Bool {
   (any id: ThreadId { @wants(id, lock) }) and every id: ThreadId { not @holds(id, lock) }
 }
 
-// The dumps differ at most in their unsure locks and in which threads are idle, which the program's
-// own format can't record.
+// The dumps differ at most in their unsure locks and in which threads are asleep, which the
+// program's own format can't record.
 pub spec fn Dump.agrees_with(self, other: Dump) -> Bool {
   every id: ThreadId {
     match (@threads.get(id), other.threads.get(id)) {
-      (some(a), some(b)) => b == Thread { ..a, unsure: b.unsure, is_idle: b.is_idle }
+      (some(a), some(b)) => b == Thread { ..a, unsure: b.unsure, is_asleep: b.is_asleep }
       (none, none) => true
       else => false
     }

@@ -68,7 +68,7 @@ pub fn Filter.select_listed(self, freeze: Freeze, report: Report) -> Set<ThreadI
   }
 
   var chosen = @select(freeze, report)
-  if not @shows_idle { chosen.retain(id => not report.thread(id).is_idle) }
+  if not @shows_idle { chosen.retain(id => not report.thread(id).is_asleep) }
   chosen
 }
 

@@ -45,7 +45,7 @@ pub spec fn is_as_written(id: ThreadId, thread: Thread, lines: [List<u8>], at: I
     and are_locks(thread.holds, listed(lines, at, "holds"))
     and are_locks(thread.wants, listed(lines, at, "wants"))
     and thread.unsure is none
-    and not thread.is_idle
+    and not thread.is_asleep
 }
 
 spec fn has_number(id: ThreadId, headings: [List<u8>]) -> Bool {
@@ -124,14 +124,14 @@ spec fn is_new(id: ThreadId, thread: Thread, line: [u8]) -> Bool {
     and thread.holds.size == 0
     and thread.wants.size == 0
     and thread.unsure is none
-    and not thread.is_idle
+    and not thread.is_asleep
 }
 
 spec fn is_extended(before: Thread, after: Thread, line: [u8]) -> Bool {
   keyword = keyword_of(line)
   (keyword == "at" or keyword == "holds" or keyword == "wants")
     and after.unsure == before.unsure
-    and after.is_idle == before.is_idle
+    and after.is_asleep == before.is_asleep
     and (if keyword == "at" {
       adds_call(before.calls, after.calls, rest_of(line))
     } else {

@@ -184,7 +184,7 @@ test "a log gives what its threads would in the program's own format" (seed: u64
     var threads = copy report.locks.dump.threads, unsure = List<Text>(), idle = Set<Int>()
     for id in threads.keys() {
       if threads[id].unsure.take() is some(lock) { unsure.push("# {id} is unsure of {lock}") }
-      if replace(edit threads[id].is_idle, false) { idle.add(id) }
+      if replace(edit threads[id].is_asleep, false) { idle.add(id) }
     }
 
     expect idle == model_idle(parts[at]) and report.idle_count == idle.size

@@ -85,7 +85,7 @@ fn add_section(edit dump: Dump, section: Section) {
   match section.body {
     :stack(trace) => {
       thread.calls = trace.calls
-      thread.is_idle = trace.is_idle
+      thread.is_asleep = trace.is_asleep
     }
     :locks(listing) => add_locks(edit thread, listing)
   }
@@ -93,7 +93,7 @@ fn add_section(edit dump: Dump, section: Section) {
 
 // Lockdep lists a lock that a thread is still waiting for as its last held one.
 fn add_locks(edit thread: Thread, listing: Listing) {
-  claim thread.calls == old thread.calls and thread.is_idle == old thread.is_idle
+  claim thread.calls == old thread.calls and thread.is_asleep == old thread.is_asleep
   claim if has_no_locks(old thread) { has_locks(thread, listing) }
   claim if format.has_clean_names(old thread)
       and every lock in listing.locks { format.is_clean(lock) } {
@@ -172,14 +172,14 @@ spec fn is_dump_of(dump: Dump, run: [Section]) -> Bool {
   })
     and every id, thread in dump.threads {
       (has_task(run, id) or has_heading(run, id))
-        and (has_task(run, id) or (thread.calls.size == 0 and not thread.is_idle))
+        and (has_task(run, id) or (thread.calls.size == 0 and not thread.is_asleep))
         and (has_heading(run, id) or has_no_locks(thread))
     }
 }
 
 spec fn is_given(thread: Thread, section: Section) -> Bool {
   match section.body {
-    :stack(trace) => thread.calls == trace.calls and thread.is_idle == trace.is_idle
+    :stack(trace) => thread.calls == trace.calls and thread.is_asleep == trace.is_asleep
     :locks(listing) => has_locks(thread, listing)
   }
 }
@@ -222,7 +222,7 @@ spec fn is_added(before: Dump, after: Dump, section: Section) -> Bool {
     if id != section.id { identical(after.threads.get(id), before.threads.get(id)) }
   })
     and (if section.body is :locks(_) {
-      thread.calls == was.calls and thread.is_idle == was.is_idle
+      thread.calls == was.calls and thread.is_asleep == was.is_asleep
     } else {
       has_no_locks(thread) == has_no_locks(was)
     })

@@ -69,14 +69,16 @@ test "a dump's locks aren't judged by an earlier dump's stack" {
   expect dumps.map(logged => logged.dump.threads[7].unsure) == [none, "B@b0"]
 }
 
-fn idle_in_each_dump(log: Str) -> List<List<ThreadId>> {
-  read(log).map(logged => logged.dump.threads.keys().filter(id => logged.dump.threads[id].is_idle))
+fn asleep_in_each_dump(log: Str) -> List<List<ThreadId>> {
+  read(log)
+    .map(logged => logged.dump.threads.keys().filter(id => logged.dump.threads[id].is_asleep))
 }
 
-test "a thread is idle by its own task line, whatever locks it has" {
-  expect idle_in_each_dump("T(1,S); T(2,D); T(3,I); H(1,8); H(1,1); L(0,a0,A); H(1,2)") == [[1, 3]]
+test "a thread is asleep by its own task line, whatever locks it has" {
+  expect asleep_in_each_dump("T(1,S); T(2,D); T(3,I); H(1,8); H(1,1); L(0,a0,A); H(1,2)")
+    == [[1, 3]]
 }
 
-test "a thread isn't idle by another dump's task line" {
-  expect idle_in_each_dump("T(1,S); T(1,D); T(1,I); H(1,1); H(1,1)") == [[1], [], [1], []]
+test "a thread isn't asleep by another dump's task line" {
+  expect asleep_in_each_dump("T(1,S); T(1,D); T(1,I); H(1,1); H(1,1)") == [[1], [], [1], []]
 }

@@ -6,7 +6,7 @@ import ./parse
 
 pub type Message =
   | blank
-  | task(ThreadId, Text, Bool)  // with whether its state is an idle one
+  | task(ThreadId, Text, Bool)  // with whether its state is S or I
   | call_trace
   | call(Call)
   | heading(ThreadId, Text, Int)  // with the number of locks that it announces

@@ -34,7 +34,7 @@ test "a task line gives a number and a name, however they're padded" {
   expect meaning("task:{name}{each(" ", "    ")}{fields}") == :task(231, name, false)
 }
 
-test "a task is idle if its state is just S or I" {
+test "a task is asleep if its state is just S or I" {
   fields = each(" stack:0 pid:7", "\tstack:0 pid:7", " pid:7 state:D")
   start = "task:a state:{each("", " ")}"
   expect meaning(start + each("S", "I") + fields) == :task(7, "a", true)

@@ -112,8 +112,8 @@ pub proof fn stackless_dump_is_ignored(
   claim has_stayed(before + [added] + after, id) == has_stayed(before + after, id)
 }
 
-// The dumps have the same threads, with the same calls and locks, but under any names, idle or not,
-// and whatever locks they're unsure of.
+// The dumps have the same threads, with the same calls and locks, but under any names, asleep or
+// not, and whatever locks they're unsure of.
 pub spec fn are_renamed(first: [Report], second: [Report]) -> Bool {
   first.size == second.size and every at in 0..first.size {
     every id: ThreadId { is_renamed(first[at], second[at], id) }
@@ -122,7 +122,8 @@ pub spec fn are_renamed(first: [Report], second: [Report]) -> Bool {
 
 spec fn is_renamed(first: Report, second: Report, id: ThreadId) -> Bool {
   match (first.locks.dump.threads.get(id), second.locks.dump.threads.get(id)) {
-    (some(a), some(b)) => b == Thread { ..a, name: b.name, unsure: b.unsure, is_idle: b.is_idle }
+    (some(a), some(b)) => b
+      == Thread { ..a, name: b.name, unsure: b.unsure, is_asleep: b.is_asleep }
     (none, none) => true
     else => false
   }

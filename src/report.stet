@@ -27,7 +27,7 @@ pub type Report {
 
   claim causes.are_right(@findings, @locks.dump)
   claim causes.have_right_counts(@findings, @locks)
-  claim @idle_count == @locks.dump.threads.values().count(thread => thread.is_idle)
+  claim @idle_count == @locks.dump.threads.values().count(thread => thread.is_asleep)
   claim @has_stacks == @locks.dump.has_stacks()
 
 pub fn Report.new(name: Str, take dump: Dump, take unread: Frozen<List<Unread>>? = none) -> Report {
@@ -39,7 +39,7 @@ pub fn Report.new(name: Str, take dump: Dump, take unread: Frozen<List<Unread>>?
     groups: groups.group_by_stack(locks.dump),
     ranks: ranking.rank_threads(locks),
     findings: causes.rank_causes(locks),
-    idle_count: locks.dump.threads.count((_, thread) => thread.is_idle),
+    idle_count: locks.dump.threads.count((_, thread) => thread.is_asleep),
     has_stacks: locks.dump.threads.any((_, thread) => not thread.calls.is_empty()),
     locks,
     unread,

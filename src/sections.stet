@@ -15,9 +15,9 @@ pub data Section {
 
 pub type Body = stack(Trace) | locks(Listing)
 
-// `is_idle` is what the task line says. `seen` counts the `Call trace:` lines so far. The first
+// `is_asleep` is what the task line says. `seen` counts the `Call trace:` lines so far. The first
 // begins the stack, and the second ends it.
-pub data Trace { is_idle: Bool, seen: Int = 0, calls: List<Call> = [] }
+pub data Trace { is_asleep: Bool, seen: Int = 0, calls: List<Call> = [] }
 
 // `count` is how many locks the heading announced, which may be more than could be read.
 pub data Listing { count: Int, locks: List<Lock> = [] } where locks.size <= count
@@ -59,8 +59,8 @@ pub fn gather(lines: [Line]) -> (List<Section>, List<Unread>) {
     match line.message {
       :blank => {}
       :show => follows_show = true
-      :task(id, name, is_idle) => {
-        sections.push(Section { number, id, name, follows_show, body: :stack(Trace { is_idle }) })
+      :task(id, name, is_asleep) => {
+        sections.push(Section { number, id, name, follows_show, body: :stack(Trace { is_asleep }) })
         (follows_show, is_open) = (false, true)
       }
       :heading(id, name, count) => {

@@ -87,7 +87,7 @@ spec fn is_section(section: Section, lines: [Line], end: Int) -> Bool {
   head = section.number - 1
   line = lines.get(head) else return false
   section.follows_show == follows_show(lines, head) and match section.body {
-    :stack(trace) => line.message == :task(section.id, section.name, trace.is_idle)
+    :stack(trace) => line.message == :task(section.id, section.name, trace.is_asleep)
       and trace.calls == calls_under(lines, head, end)
     :locks(listing) => line.message == :heading(section.id, section.name, listing.count)
       and listing.locks == locks_under(lines, head, end)

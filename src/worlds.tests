@@ -21,7 +21,7 @@ pub data Sketch {
   holds: (Name?, Name?),
   wants: Name?,
   also_wants: Name?,
-  is_idle: Bool,
+  is_asleep: Bool,
 }
 
 pub type World = List<Sketch> where it.size <= 8
@@ -39,7 +39,7 @@ pub fn dump_of(world: World) -> Dump {
       calls: names(sketch.calls).map(function => Call { function }),
       holds: Set.of(names(sketch.holds)),
       wants: Set.of(names((sketch.wants, sketch.also_wants))),
-      is_idle: sketch.is_idle,
+      is_asleep: sketch.is_asleep,
     }
   }
 
