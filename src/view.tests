@@ -840,6 +840,30 @@ test "with no idle thread, i isn't offered and does nothing" {
   expect key_line_after("/i2c\r", dumps).contains("escape show all")
 }
 
+test "a waiter and its holder aren't idle, though both are in S" {
+  log = expand(
+    "T(7,S); CT; C(mutex_lock_interruptible); T(9,S); CT; C(i2c_xfer); T(11,S); CT; C(n_tty_read); "
+      + "T(12,I); CT; C(worker_thread); LOCKS; H(1,11); L(0,b0,B)"
+  )
+  expect notices_after("", log) == ["2 idle left out"]
+  expect threads_after("2", log) == "9 7"
+  expect rows_after("3", log) == ["1 mutex_lock_interruptible", "1 i2c_xfer"]
+  expect threads_after("2/mutex\r", log) == "7"
+  expect threads_after("2/mutex\r{escape}i", log) == "9 7 11 12"
+}
+
+test "a thread in S is listed in just the dumps where it wants a lock, even one with no holder" {
+  task = "T(7,S); CT; C(mutex_lock)"
+  log = expand("{task}; H(1,7); L(0,a0,A); {task}")
+  expect threads_after("2", log) == "7"
+  expect rows_after("2]", log) == ["Every thread in this dump is idle."]
+}
+
+test "a thread in S is idle if it's only unsure of the lock that's wanted" {
+  log = expand("T(7,S); CT; C(mutex_lock); T(9,S); LOCKS")
+  expect threads_after("2", log) == "7" and notices_after("", log) == ["1 idle left out"]
+}
+
 test "an idle thread is still a cause, is counted, and can be stepped to" {
   log = expand(
     "T(1,S); CT; C(f); T(2,S); CT; C(mutex_lock); T(7,D); CT; C(down_read); "
