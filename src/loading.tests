@@ -147,8 +147,22 @@ fn model_dump(log: [Entry]) -> Text {
   threads.values().join("")
 }
 
-fn model_idle(log: [Entry]) -> Set<Int> {
+fn model_asleep(log: [Entry]) -> Set<Int> {
   Set.of(log.filter_map(entry => if entry is :task(id, "S" | "I") { id } else { none }))
+}
+
+// `file` is the dump in the program's own format.
+fn model_idle(log: [Entry], file: Str) -> Set<Int> {
+  var idle = model_asleep(log), id = 0
+  for line in file.lines() {
+    match line.split(' ').list() {
+      ["thread", number, _] => id = number.to_int() else panic("the model wrote this number")
+      ["wants" | "holds", lock] => if file.contains("wants {lock}\n") { _ = idle.swap_remove(id) }
+      else => {}
+    }
+  }
+
+  idle
 }
 
 // Returns each row of a list, as its count, its words and its mark. A row is dropped if it has
@@ -181,13 +195,14 @@ test "a log gives what its threads would in the program's own format" (seed: u64
   for at, report in freeze.reports {
     expect report.unread_lines().map(line => (line.number, line.text)) == model_unread(log)
 
-    var threads = copy report.locks.dump.threads, unsure = List<Text>(), idle = Set<Int>()
+    var threads = copy report.locks.dump.threads, unsure = List<Text>(), asleep = Set<Int>()
     for id in threads.keys() {
       if threads[id].unsure.take() is some(lock) { unsure.push("# {id} is unsure of {lock}") }
-      if replace(edit threads[id].is_asleep, false) { idle.add(id) }
+      if replace(edit threads[id].is_asleep, false) { asleep.add(id) }
     }
 
-    expect idle == model_idle(parts[at]) and report.idle_count == idle.size
+    idle = model_idle(parts[at], files[at])
+    expect asleep == model_asleep(parts[at]) and report.idle_count == idle.size
     expect threads == own.reports[at].locks.dump.threads
     expect unsure == files[at].lines().filter(line => line.starts_with("#")).map(line => "{line}")
     for page in [Page.causes, Page.threads, Page.groups] {

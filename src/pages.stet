@@ -90,6 +90,14 @@ pub fn sheet_for(freeze: Freeze, dump_at: Size, page: Page, filter: Filter) -> S
     }
   }
 
+  // The harm: she can't find a waiter or its holder on the lists, though the filter matches it.
+  claim every id, thread in shown.locks.dump.threads {
+    if filter.keeps(freeze, shown, id) and shown.locks.dump.is_in_a_wait(id) {
+      (if page == :threads { rows.has_link(result.rows, :thread(id)) })
+        and if page == :groups { rows.has_link(result.rows, :group(thread.stack())) }
+    }
+  }
+
   // A thread's history is the same in every dump that has it, and under any filter.
   claim if page is :thread(id) and shown.has_thread(id) {
     result.rows.ends_with(details.history(freeze, id))
