@@ -1,11 +1,7 @@
 # Notes
 
 ## Open questions about the spec
-1. A thread in state `S` can hold a lock that others wait for, or wait for one itself. It's idle by
-   the ticket's rule, so the list of threads leaves it out even if it would rank first. The causes
-   and the chains still show it. Should the lists keep such a thread?
-2. A group can have both idle threads and others. While the idle are left out, `m` keeps it only if
-   one of the others matches, so that it agrees with the list of threads. Is that what's meant?
+None.
 
 ## Rules that must always hold
 1. I'm told of a deadlock only when the recorded waits form a closed loop, and every thread that's
@@ -27,7 +23,8 @@
 12. Wanting a lock, or being unsure of it, never makes a thread its holder.
 13. A log gives the same groups, counts, causes and marks as its threads would in the program's own
     format.
-14. A thread is taken for idle only by its own task line, in the dump that I'm looking at.
+14. A thread is taken for idle only if its own task line says so, in the dump that I'm looking at.
+    One that waits there, or is waited for, is never left out as idle.
 15. With the idle threads brought back, every list has just the rows that it would have if no thread
     were idle.
 16. No stack or list of locks has lines from both sides of an announced drop of messages.
@@ -92,7 +89,8 @@
 - With a log loaded and `m` on, the words for the filters get a line of their own if they don't fit
   beside the four tabs. They always do while the count of idle threads is there.
 - A task's state is the word after the `state:` that ends its name, even if spaces come between.
-  Only `S` and `I` are idle, so `s` and `SI` aren't. Another state doesn't mean that a thread moved.
+  Only `S` and `I` can be idle, so `s` and `SI` can't. Another state doesn't mean that a thread
+  moved.
 - Only the lists of threads and of groups leave out the idle threads. The causes, the other pages
   and every count and mark include them. A group that has any other thread keeps its row, with its
   whole size.

@@ -56,8 +56,14 @@ pub spec fn Dump.has_locks(self) -> Bool {
   any id: ThreadId, lock: Lock { @holds(id, lock) or @wants(id, lock) }
 }
 
+// The thread is asleep, wants no lock, and holds none that a thread wants.
 pub spec fn Dump.is_idle(self, id: ThreadId) -> Bool {
-  @threads.get(id) is some(thread) and thread.is_asleep
+  @threads.get(id) is some(thread)
+    and thread.is_asleep
+    and thread.wants.size == 0
+    and every lock in thread.holds {
+      every other: ThreadId { not @wants(other, lock) }
+    }
 }
 
 pub spec fn Dump.waits_for(self, waiter: ThreadId, holder: ThreadId) -> Bool {

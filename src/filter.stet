@@ -59,8 +59,7 @@ pub fn Filter.select(self, freeze: Freeze, report: Report) -> Set<ThreadId> {
   chosen
 }
 
-// Returns the threads that the lists of threads and of groups are about. The list of causes doesn't
-// use this, since an idle thread can hold a lock or be in a deadlock.
+// Returns the threads that the lists of threads and of groups are about.
 pub fn Filter.select_listed(self, freeze: Freeze, report: Report) -> Set<ThreadId> {
   claim every id: ThreadId {
     result.has(id)
@@ -68,7 +67,7 @@ pub fn Filter.select_listed(self, freeze: Freeze, report: Report) -> Set<ThreadI
   }
 
   var chosen = @select(freeze, report)
-  if not @shows_idle { chosen.retain(id => not report.thread(id).is_asleep) }
+  if not @shows_idle { chosen.retain(id => not report.idle.has(id)) }
   chosen
 }
 

@@ -30,7 +30,7 @@ pub fn Freeze.has_several_dumps(self) -> Bool { @reports.size > 1 }
 
 pub fn Freeze.has_log(self) -> Bool { @reports.any(report => report.unread is not none) }
 
-pub fn Freeze.has_idle(self) -> Bool { @reports.any(report => report.idle_count > 0) }
+pub fn Freeze.has_idle(self) -> Bool { @reports.any(report => not report.idle.is_empty()) }
 
 // The thread has to be in at least one of the dumps.
 pub fn Freeze.motion(self, id: ThreadId) -> Motion {

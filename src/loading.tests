@@ -202,7 +202,7 @@ test "a log gives what its threads would in the program's own format" (seed: u64
     }
 
     idle = model_idle(parts[at], files[at])
-    expect asleep == model_asleep(parts[at]) and report.idle_count == idle.size
+    expect asleep == model_asleep(parts[at]) and report.idle.size == idle.size
     expect threads == own.reports[at].locks.dump.threads
     expect unsure == files[at].lines().filter(line => line.starts_with("#")).map(line => "{line}")
     for page in [Page.causes, Page.threads, Page.groups] {

@@ -81,6 +81,19 @@ pub fn Locks.unsure_of(self, lock: Lock) -> Set<ThreadId> {
   Set.of(@dump.threads.keys().filter(id => @dump.threads[id].unsure == lock))
 }
 
+pub fn Locks.idle_threads(self) -> Set<ThreadId> {
+  claim every id: ThreadId { result.has(id) == @dump.is_idle(id) }
+
+  Set.of(@dump.threads.keys().filter(id => @is_idle(id)))
+}
+
+fn Locks.is_idle(self, id: ThreadId) -> Bool {
+  claim result == @dump.is_idle(id)
+
+  thread = @dump.threads[id]
+  thread.is_asleep and thread.wants.is_empty() and not thread.holds.any(lock => @waiters.has(lock))
+}
+
 // Returns the locks at which a chain of waits ends as unknown.
 pub fn Locks.unknown(self) -> List<Lock> {
   claim every lock: Lock {

@@ -83,7 +83,7 @@ pub fn sheet_for(freeze: Freeze, dump_at: Size, page: Page, filter: Filter) -> S
   // The harm: a thread that isn't idle in this dump goes missing along with those that are.
   claim if not filter.is_on() {
     every id, thread in shown.locks.dump.threads {
-      if not thread.is_asleep {
+      if not shown.locks.dump.is_idle(id) {
         (if page == :threads { rows.has_link(result.rows, :thread(id)) })
           and if page == :groups { rows.has_link(result.rows, :group(thread.stack())) }
       }

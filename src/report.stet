@@ -12,7 +12,7 @@ pub type Report {
   pub readonly groups: Groups,
   pub readonly ranks: List<Rank>,
   pub readonly findings: List<Finding>,
-  pub readonly idle_count: Size,
+  pub readonly idle: Set<ThreadId>,
   pub readonly has_stacks: Bool,
 
   // If the dump is from a log, the unread lines of that whole file, which its other dumps share.
@@ -27,7 +27,7 @@ pub type Report {
 
   claim causes.are_right(@findings, @locks.dump)
   claim causes.have_right_counts(@findings, @locks)
-  claim @idle_count == @locks.dump.threads.values().count(thread => thread.is_asleep)
+  claim every id: ThreadId { @idle.has(id) == @locks.dump.is_idle(id) }
   claim @has_stacks == @locks.dump.has_stacks()
 
 pub fn Report.new(name: Str, take dump: Dump, take unread: Frozen<List<Unread>>? = none) -> Report {
@@ -39,7 +39,7 @@ pub fn Report.new(name: Str, take dump: Dump, take unread: Frozen<List<Unread>>?
     groups: groups.group_by_stack(locks.dump),
     ranks: ranking.rank_threads(locks),
     findings: causes.rank_causes(locks),
-    idle_count: locks.dump.threads.count((_, thread) => thread.is_asleep),
+    idle: locks.idle_threads(),
     has_stacks: locks.dump.threads.any((_, thread) => not thread.calls.is_empty()),
     locks,
     unread,

@@ -57,7 +57,7 @@ fn heading(app: App) {
 
 fn tabs(edit app: App) {
   shown = Tab.all.filter(tab => tab != :unread or app.freeze.has_log())
-  left_out = if app.filter.shows_idle { 0 } else { app.report().idle_count }
+  left_out = if app.filter.shows_idle { 0 } else { app.report().idle.size }
   ui.with_size(height: :auto, (width, _) => {
     // The fourth tab can leave too little room to name both filters, and the count of idle threads
     // takes the rest.

@@ -864,22 +864,24 @@ test "a thread in S is idle if it's only unsure of the lock that's wanted" {
   expect threads_after("2", log) == "7" and notices_after("", log) == ["1 idle left out"]
 }
 
-test "an idle thread is still a cause, is counted, and can be stepped to" {
+test "a holder in S is a cause, is listed with its waiters, and can be stepped to" {
   log = expand(
     "T(1,S); CT; C(f); T(2,S); CT; C(mutex_lock); T(7,D); CT; C(down_read); "
       + "H(1,1); L(0,a0,A); H(1,2); L(0,a0,A); H(1,7); L(0,a0,A)"
   )
   expect rows_after(each("", "i", "/mutex\r"), log) == ["2 1 t1 f"]
-  expect threads_after("2", log) == "7"
-  expect title_after("2\r\r", log) == "Thread 1 t1, with 2 waiting behind it"
+  expect threads_after("2", log) == "1 2 7"
+  expect title_after("2{end}\r\r", log) == "Thread 1 t1, with 2 waiting behind it"
 }
 
-test "a deadlock of idle threads is still shown" {
+test "a deadlock of threads in S is shown, and none of them is idle" {
   log = expand(
     "T(1,S); CT; C(mutex_lock_interruptible); T(2,S); CT; C(mutex_lock_interruptible); "
       + "H(2,1); L(0,a0,A); L(1,b0,B); H(2,2); L(0,b0,B); L(1,a0,A)"
   )
   expect rows_after("", log) == ["2 Deadlock 1 t1 → 2 t2 → 1"]
+  expect threads_after("2", log) == "1 2"
+  expect not frame_after("2", log).text().contains("idle")
 }
 
 test "a group with idle threads and others is whole, and m goes by the others" {
