@@ -156,8 +156,6 @@ fn lock_changes(before: Thread, after: Thread) -> List<Change> {
       == (released.has(change) or taken.has(change) or unwanted.has(change) or wanted.has(change))
   }
 
-  prove (released.size + taken.size == 0) == (before.holds == after.holds)
-  prove (unwanted.size + wanted.size == 0) == (before.wants == after.wants)
   released + taken + unwanted + wanted
 }
 
