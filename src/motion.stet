@@ -67,16 +67,35 @@ pub spec fn is_right(motion: Motion, reports: [Report], id: ThreadId) -> Bool {
 pub fn motion_of(reports: [Report], id: ThreadId) -> Motion {
   claim is_right(result, reports, id)
 
-  if varies(reports, id, :calls) or varies(reports, id, :locks) { return :moved }
-  if reports.any(report => report.has_stacks and sighting(report, id, :calls) is none) {
-    return :unclear
+  // A long log has thousands of dumps, so the thread is looked for in all of them just once.
+  showing = reports.filter_map(report => if_shown(report, id))
+  if varies(showing, id, :calls) or varies(showing, id, :locks) { return :moved }
+
+  // Only a dump that has stacks can show it, so the counts are equal just if all of those do.
+  prove showing.size == reports.count(report => shows(report, id, :calls))
+  prove every report in reports {
+    if shows(report, id, :calls) { report.has_stacks }
   }
 
-  if reports.count(report => report.has_stacks) >= 2 { :stayed } else { :unclear }
+  prove if every report in reports { shows(report, id, :calls) == report.has_stacks } {
+    showing.size == reports.count(report => report.has_stacks)
+  }
+
+  if showing.size >= 2 and showing.size == reports.count(report => report.has_stacks) {
+    :stayed
+  } else {
+    :unclear
+  }
 }
 
-fn varies(reports: [Report], id: ThreadId, aspect: Aspect) -> Bool {
-  claim result == any_disagree(reports, id, aspect)
+fn if_shown(report: Report, id: ThreadId) -> read Report? {
+  if sighting(report, id, :calls) is none { none } else { report }
+}
+
+fn varies(reports: [read Report], id: ThreadId, aspect: Aspect) -> Bool {
+  claim result == any a in reports {
+    any b in reports { disagree(a, b, id, aspect) }
+  }
 
   seen = reports.filter_map(report => sighting(report, id, aspect))
   if seen.any(thread => not is_same(thread, seen[0], aspect)) { return true }
