@@ -112,6 +112,17 @@ fn main() {
     ("]", "k.log:74002"),
   ])
 
+  // A warning's locks come first, and then the chain asleep: without its locks, and then with them.
+  asleep = logged_chain("spin").replace("state:D", "state:S")
+  warning = "1 lock held by init/1:\n #0: c0 (rcu_read_lock)\{....}\n"
+  io.save("mixed.log", warning + asleep.cut_text("1 lock held by").0 + "\n" + asleep)
+  play("{program} mixed.log", [
+    ("", "Dump 2 of 3"),
+    ("2", "2000 idle left out"),
+    ("]m", "Thread 1 worker, with 1999 waiting behind it"),
+    ("\x1b[F", "Thread 2000 worker, with 0 waiting behind it"),
+  ])
+
   io.save("idle.log", mostly_idle().repeat(10))
   play("{program} idle.log", [
     ("", "1980 idle left out"),
