@@ -1,29 +1,29 @@
 import ./worlds { World, locks_of }
 
-fn causes_of(threads: [Str]) -> List<(Cause, Size)> {
+fn causes_of(threads: [Text]) -> List<(Cause, Size)> {
   rank_causes(locks_of(threads)).map(finding => (finding.cause, finding.waiting))
 }
 
 test "the end of a chain is blamed, and not the threads along it" {
-  expect causes_of(["wants a", "holds a, wants b", "holds b", "holds unwanted"])
+  expect causes_of(["wants a", "holds a; wants b", "holds b", "holds unwanted"])
     == [(:holder(3), 2)]
 }
 
 test "a chain that reaches a lock with no holder blames no thread" {
-  expect causes_of(["wants a", "holds a, wants b", "holds c"]) == [(:unknown("b"), 2)]
+  expect causes_of(["wants a", "holds a; wants b", "holds c"]) == [(:unknown("b"), 2)]
 }
 
 test "a deadlock is reported once, without the threads that only lead into it" {
-  expect causes_of(["wants a", "holds a, wants b", "holds b, wants a"]) == [(:deadlock([2, 3]), 3)]
+  expect causes_of(["wants a", "holds a; wants b", "holds b; wants a"]) == [(:deadlock([2, 3]), 3)]
 }
 
 test "loops that share a thread are both reported" {
-  expect causes_of(["holds a, wants b", "holds b, wants a", "holds b, wants a"])
+  expect causes_of(["holds a; wants b", "holds b; wants a", "holds b; wants a"])
     == [(:deadlock([1, 2]), 3), (:deadlock([3, 1]), 3)]
 }
 
 test "the cause that holds up the most comes first, and a deadlock wins a tie" {
-  expect causes_of(["holds a", "wants a", "wants b", "wants b", "holds c, wants c"])
+  expect causes_of(["holds a", "wants a", "wants b", "wants b", "holds c; wants c"])
     == [(:unknown("b"), 2), (:deadlock([5]), 1), (:holder(1), 1)]
 }
 
@@ -58,12 +58,12 @@ test "so is every thread of a crowd" {
 }
 
 test "a cause counts hundreds of threads along one chain" {
-  tail = List.filled_by(300, at => "wants lock{at}, holds lock{at + 1}")
+  tail = List.filled_by(300, at => "wants lock{at}; holds lock{at + 1}")
   (head, cause, waiting) = each(
     ("holds lock0", Cause.holder(1), 300),
     ("", Cause.unknown("lock0"), 300),
-    ("holds lock0, wants lock0", Cause.deadlock([1]), 301),
+    ("holds lock0; wants lock0", Cause.deadlock([1]), 301),
   )
-  threads: List<Str> = [head]
-  expect causes_of(threads + tail.map(lines => lines[..])) == [(cause, waiting)]
+  threads: List<Text> = [head]
+  expect causes_of(threads + tail) == [(cause, waiting)]
 }

@@ -1,6 +1,6 @@
 import ./worlds { World, locks_of }
 
-fn hops_from(id: ThreadId, threads: [Str]) -> List<Text> {
+fn hops_from(id: ThreadId, threads: [Text]) -> List<Text> {
   follow(locks_of(threads), [id]).hops.map(hop => {
     holder = if hop.holder is some(known) { "{known}" } else { "?" }
     "{hop.waiter} {hop.lock} {holder}"
@@ -8,21 +8,20 @@ fn hops_from(id: ThreadId, threads: [Str]) -> List<Text> {
 }
 
 test "a chain ends as unknown at a lock with no holder" {
-  expect hops_from(1, ["wants a", "holds a, wants b", "holds c"]) == ["1 a 2", "2 b ?"]
+  expect hops_from(1, ["wants a", "holds a; wants b", "holds c"]) == ["1 a 2", "2 b ?"]
 }
 
 test "a chain goes around a loop once" {
-  expect hops_from(1, ["wants a", "holds a, wants b", "holds b, wants a"]) == ["1 a 2", "2 b 3"]
-  expect hops_from(2, ["wants a", "holds a, wants b", "holds b, wants a"]) == ["2 b 3", "3 a 2"]
+  expect hops_from(1, ["wants a", "holds a; wants b", "holds b; wants a"]) == ["1 a 2", "2 b 3"]
+  expect hops_from(2, ["wants a", "holds a; wants b", "holds b; wants a"]) == ["2 b 3", "3 a 2"]
 }
 
 test "every holder of a read lock is followed" {
-  expect hops_from(1, ["wants a", "holds a, wants b", "holds a"]) == ["1 a 2", "1 a 3", "2 b ?"]
+  expect hops_from(1, ["wants a", "holds a; wants b", "holds a"]) == ["1 a 2", "1 a 3", "2 b ?"]
 }
 
 test "a chain of 300 threads is followed to its end" {
-  threads = List.filled_by(300, at => "holds lock{at + 1}, wants lock{at + 2}")
-  hops = hops_from(1, threads.map(lines => lines[..]))
+  hops = hops_from(1, List.filled_by(300, at => "holds lock{at + 1}; wants lock{at + 2}"))
   expect hops.size == 300 and hops.last() == "300 lock301 ?"
 }
 

@@ -1,9 +1,8 @@
 // Compares a thread's history, from a dump's text to the words of its rows, with a slow model.
 import random
 import ./filter { Filter }
-import ./freeze { Freeze }
 import ./pages
-import ./parse
+import ./shorthand { loaded }
 
 // These are in byte order, which isn't that of a dictionary or of their numbers.
 const lock_names = ["L10", "L9", "Z", "a", "a b", "é"]
@@ -97,7 +96,7 @@ fn edited(take lines: Lines, how: Edit, edit rng: random.Rng) -> Lines {
 }
 
 fn written(heading: Str, lines: Lines) -> Text {
-  "{heading}\n" + lines.map(line => "{line.0} {line.1}\n").join("")
+  "{heading}; " + lines.map(line => "{line.0} {line.1}; ").join("")
 }
 
 fn expect_history_of_model(seed: u64, edits: [Edit]) {
@@ -107,9 +106,9 @@ fn expect_history_of_model(seed: u64, edits: [Edit]) {
   while dumps.size < 2 { dumps.push(usual) }
 
   others = dumps.map(_ => List.filled_by(rng.below(2), _ => random_line(edit rng)))
-  freeze = Freeze(List.filled_by(dumps.size, at => {
+  freeze = loaded(List.filled_by(dumps.size, at => {
     own = if dumps[at].is_empty() { "" } else { written("thread 7 job{rng.below(3)}", dumps[at]) }
-    Report("dump", parse.read_dump(own + written("thread 8", others[at])))
+    own + written("thread 8", others[at])
   }))
 
   expected = model_history(dumps, others)

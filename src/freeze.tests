@@ -1,11 +1,9 @@
-import ./parse
+import ./shorthand { loaded, numbered_threads }
 
 // Each dump has threads 1 to 5 in `wait`, apart from one that's in `run`, or none if it's 0.
 fn freeze_with(runners: [ThreadId]) -> Freeze {
-  Freeze(runners.map(runner => {
-    threads =
-      [1, 2, 3, 4, 5].map(id => "thread {id}\nat {if id == runner { "run" } else { "wait" }}")
-    Report("dump", parse.read_dump(threads.join("\n")))
+  loaded(runners.map(runner => {
+    numbered_threads([1, 2, 3, 4, 5].map(id => if id == runner { "at run" } else { "at wait" }))
   }))
 }
 
@@ -26,6 +24,5 @@ test "a group whose threads all agree has their mark" {
 }
 
 test "a thread that only the last dump has is unclear" {
-  dumps = ["thread 1", "thread 1", "thread 1\nthread 2\nat f"]
-  expect Freeze(dumps.map(text => Report("dump", parse.read_dump(text)))).mark([1, 2]) == "unclear"
+  expect loaded(["thread 1", "thread 1", "thread 1; thread 2; at f"]).mark([1, 2]) == "unclear"
 }

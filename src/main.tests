@@ -3,8 +3,9 @@ import sockets { FakeSignals }
 import system { FakeDisk, FakeEnv, FakeLog, FakeStdin, FakeStdout }
 import unix { FakeTerminal }
 import extra/tui
+import ./shorthand { expand }
 
-const first_dump = "thread 1 init\n at wait+0x8\n wants x\nthread 2 touch\n at poll\n holds x\n"
+const first_dump = expand("thread 1 init; at wait+0x8; wants x; thread 2 touch; at poll; holds x;")
 
 fn disk_with_dumps() -> FakeDisk {
   var disk = FakeDisk.new()
@@ -54,7 +55,7 @@ test "it says so if there's no terminal" {
 }
 
 test "a bad line is reported with its file and number" {
-  Fs.write_file("a.txt", "thread 1\nthread 1\n")
+  Fs.write_file("a.txt", expand("thread 1; thread 1;"))
   expect main() == 1 and Log.lines.size == 1
   expect Log.lines[0].starts_with("blockers: a.txt:2: this thread is already in the dump")
 }
@@ -63,12 +64,13 @@ const unseen_edge = "the name has a space or an unseen character at its edge"
 
 test "a lock with an unseen edge is refused, and can't hide a deadlock" {
   lock = each("L\u{200b}", "L\u{a0}", "\u{a0}L")
-  Fs.write_file("a.txt", "thread 7\nat f\nholds {lock}\nwants M\nthread 9\nat g\nholds M\nwants L")
+  dump = "thread 7; at f; holds {lock}; wants M; thread 9; at g; holds M; wants L"
+  Fs.write_file("a.txt", expand(dump))
   expect main() == 1 and Log.lines == ["blockers: a.txt:3: {unseen_edge}"]
 }
 
 test "a function or an offset with an unseen edge is refused" {
-  Fs.write_file("a.txt", "thread 7\nat {each("f +0x1", "f+0x1\u{a0}")}")
+  Fs.write_file("a.txt", expand("thread 7; at {each("f +0x1", "f+0x1\u{a0}")}"))
   expect main() == 1 and Log.lines == ["blockers: a.txt:2: {unseen_edge}"]
 }
 
@@ -96,7 +98,7 @@ test "a log's dumps count in order, among the other files'"
     with Env = FakeEnv { vars: Map(), arguments: ["a.txt", "k.log", "b.txt"] } {
   run_as_written()
   write_four_dumps()
-  Fs.write_file("k.log", "thread 1\n1 lock held by a/7:\nhello\n1 lock held by a/7:\n")
+  Fs.write_file("k.log", expand("thread 1; H(1,7); hello; H(1,7);"))
   (keys, heading, tab) = each(
     ("1", "Dump 1 of 4  a.txt ", "4 Unread (0)"),
     ("]", "Dump 2 of 4  k.log:2 ", "4 Unread (2)"),

@@ -1,10 +1,10 @@
 // The claims say which rows a page has. These tests are about their words and their order.
-import ./parse
-import ./worlds { World }
+import ./shorthand { loaded, parsed }
+import ./worlds { World, freeze_of }
 
 fn expect_thread_pages_of_model(dump: Dump) {
   pairs = worlds.all_waits(dump)
-  freeze = Freeze([Report("dump", dump)])
+  freeze = freeze_of([dump])
   for id, thread in dump.threads {
     sheet = sheet_for(freeze, 0, :thread(id), Filter {})
     behind = pairs.count(((from, to)) => to == id and from != id)
@@ -34,9 +34,7 @@ test "so does each page of a crowd" { expect_thread_pages_of_model(worlds.crowd(
 
 test "a waiter's row names a holder only if it's the one that's recorded" (world: World) {
   dump = worlds.dump_of(world)
-  for row in sheet_for(Freeze([Report("dump", dump)]), 0, :threads, Filter {
-    shows_idle: true,
-  }).rows {
+  for row in sheet_for(freeze_of([dump]), 0, :threads, Filter { shows_idle: true }).rows {
     phrases = dump.threads[row.threads[0]].wants.map(lock => {
       match dump.threads.keys().filter(other => dump.threads[other].holds.has(lock)) {
         [] => "waits for an unknown holder of {lock}"
@@ -51,8 +49,7 @@ test "a waiter's row names a holder only if it's the one that's recorded" (world
 }
 
 test "a thread's page says where it was in each of four dumps" {
-  dumps = ["f", "f", "g", "f"].map(function => parse.read_dump("thread 1\nat {function}"))
-  freeze = Freeze(dumps.map(dump => Report("dump", dump)))
+  freeze = loaded(["f", "f", "g", "f"].map(function => "thread 1; at {function}"))
   history = sheet_for(freeze, each(0, 1, 2, 3), :thread(1), Filter {}).rows.last_items(9)
   expect history.map(row => "{row.subject} {row.detail}") == [
     "moved ",
@@ -69,10 +66,10 @@ test "a thread's page says where it was in each of four dumps" {
 
 // Threads 9 and 8 are unsure of A, and 9 holds B.
 fn unsure_beside(others: Str) -> Freeze {
-  var dump = parse.read_dump("thread 9\nholds B\nthread 8\n{others}")
+  var dump = parsed("thread 9; holds B; thread 8; {others}")
   dump.threads[9].unsure = "A"
   dump.threads[8].unsure = "A"
-  Freeze([Report("dump", dump)])
+  freeze_of([dump])
 }
 
 fn outline(freeze: Freeze, page: Page) -> List<(Text, Page?)> {
@@ -85,7 +82,7 @@ test "a thread's page has an unsure lock after those that it holds" {
 }
 
 test "a lock's page ends with the threads that are unsure of it" {
-  expect outline(unsure_beside("thread 1\nwants A\nthread 2\nholds A"), :lock("A")) == [
+  expect outline(unsure_beside("thread 1; wants A; thread 2; holds A"), :lock("A")) == [
     ("held by", :thread(2)),
     ("wanted by", :thread(1)),
     ("unsure", :thread(8)),
@@ -99,5 +96,5 @@ test "a lock that's only unsure has a page" {
 }
 
 test "a thread that's unsure of a lock isn't blamed for it, and isn't counted as waiting" {
-  expect outline(unsure_beside("thread 1\nwants A"), :causes) == [("1", :lock("A"))]
+  expect outline(unsure_beside("thread 1; wants A"), :causes) == [("1", :lock("A"))]
 }

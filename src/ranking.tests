@@ -2,7 +2,7 @@ import ./dump { Dump }
 import ./worlds { World, locks_of }
 
 test "the thread at the head of a chain outranks one with more direct waiters" {
-  locks = locks_of(["wants b", "wants b", "holds b, wants a", "holds a", "holds unwanted"])
+  locks = locks_of(["wants b", "wants b", "holds b; wants a", "holds a", "holds unwanted"])
   expect rank_threads(locks).map(rank => (rank.id, rank.waiting))
     == [(4, 3), (3, 2), (1, 0), (2, 0), (5, 0)]
 }

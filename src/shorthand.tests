@@ -1,4 +1,5 @@
-// Writes logs for tests. A semicolon ends each line, and these stand for one line each:
+// Writes the tests' files, in either format, and loads them. A semicolon ends each line, as in
+// `thread 1; at f; holds L`. These stand for one line of a log each:
 //   T(7,S)     a task line for thread 7, whose name is t7 and whose state is S
 //   T(7)       the same, with the state D
 //   CT         `Call trace:`
@@ -11,9 +12,31 @@
 //   LOCKS      the same lock under a heading for each of them
 //   W          what SysRq-w prints, which is TASKS alone
 //   R          what SysRq-t prints, which is TASKS and LOCKS
+import ./dump { Dump }
+import ./freeze { Freeze }
+import ./loading
+import ./parse
 
-pub fn expand(log: Str) -> Text {
-  log.split(';').map(line => expand_line(line.trim())).join("\n")
+// Loads the files as the program would. Each is named `dump`.
+pub fn loaded(files: [Text]) -> Freeze {
+  loaded_bytes(files.map(file => expand(file).into_bytes()))
+}
+
+// These files aren't in shorthand.
+pub fn loaded_bytes(files: [List<u8>]) -> Freeze {
+  Freeze(files.flat_map(file => loading.reports_in("dump", file)))
+}
+
+// Reads one dump in the program's own format.
+pub fn parsed(file: Str) -> Dump { parse.read_dump(expand(file)) }
+
+// Writes a dump from the lines of each thread. The threads are numbered from 1.
+pub fn numbered_threads(threads: [Text]) -> Text {
+  List.filled_by(threads.size, at => "thread {at + 1}; {threads[at]}").join("; ")
+}
+
+pub fn expand(file: Str) -> Text {
+  file.split(';').map(line => expand_line(line.trim())).join("\n")
 }
 
 fn expand_line(line: Str) -> Text {

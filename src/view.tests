@@ -2,7 +2,6 @@
 import unicode
 import ./freeze { Freeze }
 import ./loading
-import ./report { Report }
 import ./shorthand { expand }
 import ./worlds { World }
 
@@ -1041,7 +1040,7 @@ test "no keys lead to a panic, a selection off the page, a changed count or a fa
   presses: Presses,
 ) {
   dumps = [worlds.dump_of(first), worlds.dump_of(second)]
-  var app = App(Freeze(dumps.map(dump => Report("dump", dump)))), session = ui.Session.new((60, 20))
+  var app = App(worlds.freeze_of(dumps)), session = ui.Session.new((60, 20))
   for press in presses {
     session.send_keys(press.keys, uses_alt: false)
     _ = render(edit session, edit app)

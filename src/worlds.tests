@@ -3,15 +3,16 @@
 import random
 import ./causes { Cause }
 import ./dump { Call, Dump, Thread, ThreadId }
+import ./freeze { Freeze }
 import ./locks { Locks }
-import ./parse
+import ./report { Report }
+import ./shorthand { numbered_threads, parsed }
 
-// Each argument is a thread's lines, with commas between them. The threads are numbered from 1.
-pub fn locks_of(threads: [Str]) -> Locks {
-  var text = ""
-  for at, lines in threads { text.add("thread {at + 1}\n{lines.replace(",", "\n")}\n") }
-  Locks(parse.read_dump(text))
-}
+// Each item is a thread's lines. The threads are numbered from 1.
+pub fn locks_of(threads: [Text]) -> Locks { Locks(parsed(numbered_threads(threads))) }
+
+// For dumps that weren't read from a file.
+pub fn freeze_of(dumps: [Dump]) -> Freeze { Freeze(dumps.map(dump => Report("dump", dump))) }
 
 // With so few locks and functions, threads often share them.
 pub type Name = a | b | c | d | e
