@@ -41,158 +41,9 @@ fn lines_after(keys: Str, dumps: [u8] = first_sample, columns: Size = 100) -> Li
 
 fn squeeze(line: Str) -> Text { line.words().list().join(" ") }
 
-fn selection_after(keys: Str) -> Text { squeeze(ui.highlighted_text(frame_after(keys))) }
-
-test "it opens on the causes" {
-  lines = lines_after("")
-  expect lines[0] == "dump 19 threads in 12 groups"
-  expect lines[3..7] == [
-    "7 231 irq/302-touch wait_for_completion ← geni_i2c_xfer ← touch_irq",
-    "3 Deadlock 901 cameraserver → 905 camera-jpeg → 901",
-    "2 Unknown no recorded holder of journal_lock@5f6a90",
-    "",
-  ]
-}
-
-test "it says so if nobody waits" {
-  expect lines_after("", "thread 1").has("No thread is recorded as waiting for a lock.")
-}
-
-test "2 ranks the threads" {
-  lines = lines_after("2")
-  expect lines[4..6] == [
-    "5 274 kworker/u16:3 waits for 231 irq/302-touch",
-    "4 612 surfaceflinger waits for 274 kworker/u16:3",
-  ]
-  expect lines.has("0 1320 sqlite waits for an unknown holder of journal_lock@5f6a90")
-}
-
-test "3 shows the groups, the largest first" {
-  expect lines_after("3")[3..5]
-    == ["4 __mutex_lock ← drm_modeset_lock ← drm_ioctl", "3 binder_thread_read ← binder_ioctl"]
-}
-
-test "groups that tie are in the order of the dump" {
-  expect lines_after("3", "thread 3\nat b\nthread 1\nat c\nthread 2\nat a")[3..6]
-    == ["1 b", "1 c", "1 a"]
-}
-
-test "a group is named even if it has no stack, or only the scheduler's" {
-  expect lines_after("3", "thread 1\nthread 2\nat __schedule")[3..5]
-    == ["1 (no stack recorded)", "1 __schedule"]
-}
-
-test "the arrows move the selection" { expect selection_after(down).starts_with("3 Deadlock") }
-
 // Returns the title of the page, from its top border.
 fn title_after(keys: Str, dumps: [u8] = first_sample) -> Text {
   lines_after(keys, dumps)[2].replace("─", "").replace("╭", "").replace("╮", "").trim()
-}
-
-test "a waiter's page follows its chain to the end" {
-  expect title_after("2{down}{down}\r") == "Thread 612 surfaceflinger, with 4 waiting behind it"
-  expect lines_after("2{down}{down}\r")[3..9] == [
-    "waits for 274 kworker/u16:3 holds touch_mutex@b27f48",
-    "then for 231 irq/302-touch holds i2c_bus_lock@c4a1e0, wanted by 274",
-    "ends at 231 irq/302-touch wait_for_completion ← geni_i2c_xfer ← touch_irq",
-    "holds modeset_lock@9d0310 wanted by 4 threads",
-    "group 1 thread with this stack",
-    "stack __schedule+0x48/0x394",
-  ]
-}
-
-test "Enter steps from a waiter to its holder, and stops at the last one" {
-  expect title_after("2{down}{down}\r\r").starts_with("Thread 274 ")
-  expect title_after("2{down}{down}\r\r{each(right, "\r\r\r")}").starts_with("Thread 231 ")
-}
-
-test "Esc goes back to the row that was opened" {
-  expect selection_after("2{down}{down}\r\r{escape}{each(escape, left)}").starts_with("4 612 ")
-}
-
-test "stepping toward a holder that isn't recorded ends at the lock" {
-  dump = "thread 1 a\nwants x\nthread 2 b\nholds y"
-  expect lines_after("2\r", dump)[3] == "waits for Unknown no recorded holder of x"
-  expect title_after("2\r\r\r", dump) == "Lock x"
-  expect lines_after("2\r\r\r", dump)[3..5]
-    == ["held by Unknown no recorded holder of x", "wanted by 1 a waits for an unknown holder of x"]
-}
-
-test "each holder of a read lock has a row to step to" {
-  dump = "thread 1 a\nwants x\nthread 2 b\nholds x\nthread 3 c\nholds x"
-  expect lines_after("2", dump)[5] == "0 1 a waits for 2 holders of x"
-  expect title_after("2{down}{down}\r{down}\r", dump).starts_with("Thread 3 c")
-}
-
-test "a deadlock's page has each wait of its loop" {
-  expect lines_after("{down}\r")[3..6] == [
-    "loop 901 cameraserver wants mmap_lock@71c5a8, held by 905",
-    "905 camera-jpeg wants ion_lock@88e2c0, held by 901",
-    "",
-  ]
-}
-
-test "a group's page has its threads and its stack" {
-  expect lines_after("3\r")[6..8]
-    == ["drm_ioctl", "threads 640 composer waits for 612 surfaceflinger"]
-}
-
-test "the filter keeps the threads with a matching function, as it's typed" {
-  lines = lines_after("2/I2C_tr")
-  expect lines[1].ends_with("only threads in I2C_tr")
-  expect lines[3..6] == [
-    "5 274 kworker/u16:3 waits for 231 irq/302-touch",
-    "0 288 charger waits for 231 irq/302-touch",
-    "",
-  ]
-}
-
-test "the filter ignores spaces around it, and the case of a function's name" {
-  expect lines_after("2/ dorun ", "thread 1\nat DoRun\nthread 2\nat f")[3..5] == ["0 1 DoRun", ""]
-}
-
-test "a name that's pasted with a no-break or a zero-width space still finds its threads" {
-  pasted = each("battery_read\u{a0}", "\u{200b}battery_read")
-  expect lines_after("2/{pasted}")[3..5] == ["0 288 charger waits for 231 irq/302-touch", ""]
-}
-
-test "the filter looks at functions, and not at names, locks or offsets" {
-  expect lines_after("2/{each("charger", "mmap_lock", "0x48")}")[3]
-    == "Nothing here matches the filter."
-}
-
-test "filtered causes are those that hold up a matching thread, with their whole counts" {
-  expect lines_after("/kswapd\r")[3..5]
-    == ["3 Deadlock 901 cameraserver → 905 camera-jpeg → 901", ""]
-  expect lines_after("/binder\r")[3] == "Nothing here matches the filter."
-}
-
-test "the filter stays on from one list to the next" {
-  expect lines_after("/binder\r3")[3..5] == ["3 binder_thread_read ← binder_ioctl", ""]
-}
-
-test "a holder that the filter hides can still be stepped to" {
-  expect title_after("2/drm_ioctl\r\r\r").starts_with("Thread 612 ")
-}
-
-test "a filter that's only a space of any kind hides nothing" {
-  space = each(" ", "\u{a0}", "\u{3000}", "\u{200b}")
-  expect lines_after("/{space}\r") == lines_after("")
-}
-
-test "keys that are typed into the filter aren't commands" {
-  lines = lines_after("/q2/")
-  expect lines[1].starts_with("[1 Causes]") and lines.last() == "Function: q2/"
-}
-
-test "Esc drops the filter, and the selection stays on its thread" {
-  keys = "2/battery{each("", "\r")}{escape}"
-  expect lines_after(keys)[..8] == lines_after("2")[..8]
-  expect selection_after(keys).starts_with("0 288 charger")
-}
-
-test "a filter that's started on a thread's page goes back to the list" {
-  expect title_after("2\r/").starts_with("Threads, by")
 }
 
 test "] and [ go around the dumps" {

@@ -1,0 +1,13 @@
+// The dumps that tests in several of this folder's files look at.
+import ../freeze { Freeze }
+import ../shorthand { loaded_bytes }
+
+const freeze_1: [u8] = embed "../../samples/freeze-1.txt"
+const freeze_2: [u8] = embed "../../samples/freeze-2.txt"
+const kernel_log: [u8] = embed "../../samples/k.log"
+
+pub fn first_sample() -> Freeze { loaded_bytes([freeze_1]) }
+
+pub fn both_samples() -> Freeze { loaded_bytes([freeze_1, freeze_2]) }
+
+pub fn log_sample() -> Freeze { loaded_bytes([kernel_log]) }
