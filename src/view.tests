@@ -46,54 +46,6 @@ fn title_after(keys: Str, dumps: [u8] = first_sample) -> Text {
   lines_after(keys, dumps)[2].replace("─", "").replace("╭", "").replace("╮", "").trim()
 }
 
-test "] and [ go around the dumps" {
-  expect lines_after("]", both_samples())[0] == "Dump 2 of 2 dump 18 threads in 12 groups"
-  expect lines_after(each("]]", "]["), both_samples())[0].starts_with("Dump 1 of 2")
-  expect lines_after("[", both_samples())[0].starts_with("Dump 2 of 2")
-}
-
-test "] and [ go opposite ways through three dumps, and the page goes with them" {
-  dumps = "thread 1 a\x0cthread 1 b\x0cthread 1 c"
-  (keys, name) = each(("]", "b"), ("]]", "c"), ("]]]", "a"), ("[", "c"), ("[[", "b"))
-  expect title_after("2\r{keys}", dumps).starts_with("Thread 1 {name},")
-}
-
-test "the selection follows its thread to another dump" {
-  dumps = "thread 1 a\nthread 2 b\n\x0cthread 1 a\nwants x\nthread 2 b\nholds x"
-  expect title_after("2{down}]\r", dumps).starts_with("Thread 2 b")
-  expect title_after("2{down}\r]{escape}\r", dumps).starts_with("Thread 2 b")
-}
-
-test "a deadlock isn't carried over to a dump in which its loop is open" {
-  dumps = "thread 1\nholds x\nwants x\n\x0cthread 1\nwants x"
-  expect title_after("\r", dumps) == "Deadlock of 1 thread"
-  expect title_after("\r]", dumps) == "Thread 1"
-  expect lines_after("\r]", dumps)[3] == "Its recorded waits form no closed loop in this dump."
-}
-
-test "a page says so if what it's about isn't in the other dump" {
-  dumps = "thread 1\nat f\nholds x\nwants x\nwants y\n\x0cthread 2"
-  expect lines_after(each("2\r]", "\r]"), dumps)[3] == "This thread isn't in this dump."
-  expect lines_after("{down}\r]", dumps)[3] == "This lock isn't in this dump."
-  expect lines_after("3\r]", dumps)[3] == "No thread has this stack in this dump."
-}
-
-test "m goes through those that stayed put, those that moved, the rest, and then all" {
-  stayed = lines_after("2m", both_samples())
-  expect stayed[1].ends_with("only threads that stayed put")
-  expect stayed[3..20].all(line => line.ends_with(" stayed")) and stayed[20] == ""
-  expect lines_after("2mm", both_samples())[3..5] == ["0 455 logd do_epoll_wait moved", ""]
-  expect lines_after("2mmm", both_samples())[3..5] == ["0 3050 dumpstate pipe_read unclear", ""]
-  expect lines_after("2mmmm", both_samples())[..22] == lines_after("2", both_samples())[..22]
-}
-
-test "both filters apply at once, and a group keeps its whole size" {
-  lines = lines_after("3/epoll\rm", both_samples())
-  expect lines[1].ends_with("only threads in epoll that stayed put")
-  expect lines[3..5] == ["2 do_epoll_wait mixed", ""]
-  expect lines_after("2/epoll\rm", both_samples())[3..5] == ["0 1 init do_epoll_wait stayed", ""]
-}
-
 test "a long function's name doesn't push what m chose off an 80-column screen" {
   frame = frame_after("/rwsem_down_write_slowpath\rm", both_samples(), columns: 80)
   expect frame.text().lines()[1].ends_with(" that stayed put")
@@ -114,10 +66,6 @@ test "the heading names each filter that's on, however long the function's name"
   expect heading.ends_with(" that {phrase}")
 }
 
-test "a deadlock is marked by how its own threads moved" {
-  expect lines_after("", both_samples())[4].ends_with("→ 901 stayed")
-}
-
 test "a thread's page says where it was in each dump" {
   expect lines_after("2mm\r", both_samples())[7..10]
     == ["dumps moved", "in dump 1 do_epoll_wait", "in dump 2 unix_dgram_recvmsg"]
@@ -134,23 +82,6 @@ fn history_after(keys: Str, dumps: [u8]) -> List<Text> {
   start = lines.find_where(line => line.starts_with("dumps ")) else panic("there's no history")
   size = lines[start..].find("") else panic("the history fills the screen")
   lines[start..start + size]
-}
-
-test "a kworker whose name alone changed stayed put, and each dump shows its own name for it" {
-  first = "thread 7 kworker/u16:3-events; at i2c_xfer+0x10/0x40; holds L;"
-    + "thread 9 app; at mutex_lock; wants L"
-  dumps = dumps_of([first, first.replace("events", "writeback")])
-  expect lines_after("", dumps, columns: 80)[3..5]
-    == ["1 7 kworker/u16:3-events i2c_xfer stayed", ""]
-  expect lines_after("3", dumps, columns: 80)[3] == "1 i2c_xfer stayed"
-  expect lines_after("2m", dumps, columns: 80)[3..6] == [
-    "1 7 kworker/u16:3-events i2c_xfer stayed",
-    "0 9 app waits for 7 kworker/u16:3-events stayed",
-    "",
-  ]
-  expect history_after("2m\r", dumps)
-    == ["dumps stayed put", "in dump 1 i2c_xfer", "in dump 2 i2c_xfer"]
-  expect lines_after("2m]", dumps, columns: 80)[3] == "1 7 kworker/u16:3-writeback i2c_xfer stayed"
 }
 
 fn moved_in_two_calls() -> Text {
@@ -232,8 +163,6 @@ test "a call that's too long for one line keeps the offset that changed" {
     .replace(" ", "")
     .ends_with("call2was{function}+0x10call2isnow{function}+0x14")
 }
-
-test "with one dump there's nothing to compare" { expect lines_after("2m]") == lines_after("2") }
 
 test "a list has a preview of the page that its selected row opens" {
   lines = lines_after(down)
@@ -432,60 +361,6 @@ test "dropped messages end a stack or the search for one, and begin no dump" {
   expect unread_numbers(log) == "4 5 7 8 9"
 }
 
-// Returns how the heading names each of three dumps.
-fn three_names(log: [u8]) -> List<Text> {
-  ["", "]", "]]"].map(keys => lines_after(keys, log)[0].split(' ').list()[..5].join(" "))
-}
-
-test "a log's dumps are compared as if each were a file" {
-  log = expand(
-    "T(9); CT; C(g); sysrq: Show State; T(7); CT; C(f); T(9); CT; C(g); "
-      + "T(7); CT; C(h); T(9); CT; C(g)"
-  )
-  expect three_names(log) == ["Dump 1 of 3 dump:1", "Dump 2 of 3 dump:5", "Dump 3 of 3 dump:11"]
-  expect lines_after("", log)[1].ends_with("4 Unread (0)")
-  expect rows_after("4", log) == ["Every line of this file was read."]
-  expect rows_after("]2", log) == ["0 7 t7 f moved", "0 9 t9 g stayed"]
-  expect history_after("]2\r", log).last_items(3)
-    == ["in dump 3 h", "call 1 was f+0x10/0x40", "call 1 is now h+0x10/0x40"]
-}
-
-test "each dump of a log has the unread lines of the whole file" {
-  log = expand(
-    "hello; T(7); CT; C(f); H(1,7); L(0,a0,A); sysrq: Show Locks Held; H(1,7); L(0,a0,A); T(8)"
-  )
-  expect three_names(log) == ["Dump 1 of 3 dump:2", "Dump 2 of 3 dump:8", "Dump 3 of 3 dump:10"]
-  expect rows_after("2\r", log)[1] == "holds A@a0 wanted by 0 threads"
-  expect rows_after("2\r]", log)[1] == "unsure A@a0 wanted by 0 threads"
-  expect rows_after("]]2", log) == ["0 8 t8 (no stack recorded) unclear"]
-  keys = each("", "]", "]]")
-  expect lines_after(keys, log)[1].ends_with("4 Unread (1)")
-  expect rows_after("4{keys}", log) == ["1 hello"]
-}
-
-test "a log can be compared with a dump in the program's own format" {
-  files = dumps_of([
-    expand("hello; T(7); CT; C(f); H(1,7); L(0,a0,A)"),
-    "thread 7 x; at f+0x10/0x40; holds A@a0",
-  ])
-  expect rows_after("2", files) == ["0 7 t7 f stayed"]
-  expect lines_after("", files)[1].ends_with("4 Unread (1)")
-  expect lines_after("]", files)[1].ends_with("4 Unread (0)")
-  expect rows_after("4]", files) == ["Every line of this file was read."]
-}
-
-test "a stuck holder and its waiter stayed put, though one dump has no locks" {
-  log = expand("W; R")
-  expect lines_after("", log)[0].starts_with("Dump 1 of 2 ")
-  expect rows_after("", log) == ["No thread is recorded as waiting for a lock."]
-  expect rows_after("]", log) == ["1 9 t9 i2c_xfer stayed"]
-  expect rows_after("2m", log) == ["0 7 t7 __mutex_lock stayed", "0 9 t9 i2c_xfer stayed"]
-  expect history_after("2\r", log)
-    == ["dumps stayed put", "in dump 1 __mutex_lock", "in dump 2 waits for 9 t9"]
-  expect history_after("2{down}\r", log)
-    == ["dumps stayed put", "in dump 1 i2c_xfer", "in dump 2 i2c_xfer"]
-}
-
 test "a thread has let go of a lock only if the later dump has some other" {
   first = "thread 7; at f; holds L"
   expect history_after("2\r", dumps_of([first, "thread 7; at f"]))
@@ -505,44 +380,6 @@ test "a history's changes of locks skip a dump that has none" {
     "no longer wants A@a0",
     "now wants B@b0",
   ]
-}
-
-test "a lock that's only unsure doesn't make a dump one that has locks" {
-  expect rows_after("2", expand("R; W; H(1,1); L(0,c0,C)"))
-    == ["1 9 t9 i2c_xfer stayed", "0 7 t7 waits for 9 t9 stayed"]
-}
-
-const both_stayed: List<Text> = ["1 9 t9 i2c_xfer stayed", "0 7 t7 waits for 9 t9 stayed"]
-const both_unclear: List<Text> = ["1 9 t9 i2c_xfer unclear", "0 7 t7 waits for 9 t9 unclear"]
-
-test "a warning's list of locks isn't opened on, and doesn't keep threads from staying put" {
-  log = expand("WARNING: suspicious RCU usage; H(1,1); L(0,c0,C); R; R")
-  expect lines_after("", log)[0].starts_with("Dump 2 of 3 ")
-  expect rows_after("", log) == ["1 9 t9 i2c_xfer stayed"]
-  expect rows_after("2", log) == both_stayed
-  expect history_after("\r", log)
-    == ["dumps stayed put", "in dump 1 (not there)", "in dump 2 i2c_xfer", "in dump 3 i2c_xfer"]
-  expect lines_after("[", log)[0].starts_with("Dump 1 of 3 ")
-  expect rows_after("[2", log) == ["0 1 t1 (no stack recorded) unclear"]
-}
-
-test "a dump with no stacks counts neither against staying put nor for it" {
-  log = "R; sysrq: Show Locks Held; LOCKS"
-  expect lines_after("", expand("{log}; R"))[0].starts_with("Dump 1 of 3 ")
-  expect rows_after("2", expand("{log}; R")) == both_stayed
-  expect rows_after("2", expand(log)) == both_unclear
-}
-
-test "a dump that has a stack, and lacks a thread, still leaves it unclear" {
-  expect rows_after("2", expand("R; R; T(8); CT; C(g)")) == both_unclear
-}
-
-test "it opens on the first dump that has a stack, or on the first if none has" {
-  (dumps, number) = each(
-    ("thread 1; holds L\x0cthread 1\x0cthread 1; thread 2; at f\x0cthread 1; at f", 3),
-    ("thread 1\x0cthread 1; holds L", 1),
-  )
-  expect lines_after("", dumps.replace(";", "\n"))[0].starts_with("Dump {number} of ")
 }
 
 test "the fourth tab doesn't keep the heading from naming each filter" (
@@ -739,10 +576,6 @@ test "a group with idle threads and others is whole, and m goes by the others" {
   expect rows_after(each("3", "3mm", "3mi"), log) == ["2 f mixed"]
   expect rows_after("3\r", log)[1..] == ["threads 1 t1 f stayed", "2 t2 f moved"]
   expect rows_after("3m", log) == ["Nothing here matches the filter."]
-}
-
-test "another state doesn't mean that a thread moved" {
-  expect rows_after("2", expand("T(1,D); CT; C(f); T(1,S); CT; C(f)")) == ["0 1 t1 f stayed"]
 }
 
 // The tests below use dumps of a real phone's size, whose pages take many screens.

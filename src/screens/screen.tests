@@ -30,6 +30,11 @@ pub data Screen {
   key_line: Text,
 }
 
+// Returns the last section of a thread's page.
+pub fn Screen.history(self) -> [Text] {
+  @rows[@rows.find_where(row => row.starts_with("dumps ")) else panic("there's no history")..]
+}
+
 pub fn screen_after(keys: Str, dumps: Freeze = first_sample(), columns: Size = 100) -> Screen {
   var program = Program(dumps, columns, 60)
   program.press(keys)
