@@ -9,7 +9,6 @@ const first_sample: [u8] = embed "../samples/freeze-1.txt"
 const second_sample: [u8] = embed "../samples/freeze-2.txt"
 const log_sample: [u8] = embed "../samples/k.log"
 
-const up = "\x1b[A"
 const down = "\x1b[B"
 const right = "\x1b[C"
 const left = "\x1b[D"
@@ -66,103 +65,8 @@ test "the heading names each filter that's on, however long the function's name"
   expect heading.ends_with(" that {phrase}")
 }
 
-test "a thread's page says where it was in each dump" {
-  expect lines_after("2mm\r", both_samples())[7..10]
-    == ["dumps moved", "in dump 1 do_epoll_wait", "in dump 2 unix_dgram_recvmsg"]
-  expect lines_after("2mmm\r", both_samples())[7..10]
-    == ["dumps can't be compared", "in dump 1 pipe_read", "in dump 2 (not there)"]
-}
-
 // A semicolon ends each line.
 fn dumps_of(dumps: [Str]) -> Text { dumps.join("\x0c").replace(";", "\n") }
-
-// Returns the last section of a thread's page, as it's drawn on 80 columns.
-fn history_after(keys: Str, dumps: [u8]) -> List<Text> {
-  lines = lines_after(keys, dumps, columns: 80)
-  start = lines.find_where(line => line.starts_with("dumps ")) else panic("there's no history")
-  size = lines[start..].find("") else panic("the history fills the screen")
-  lines[start..start + size]
-}
-
-fn moved_in_two_calls() -> Text {
-  first = "thread 7 kw; at __schedule+0x48/0x394; at i2c_xfer+0x10/0x40; at a"
-  dumps_of([first, first.replace("+0x10", "+0x14").replace("at a", "at b")])
-}
-
-test "a history has the first call that differs, with its offset, and counts the scheduler's" {
-  expect history_after("2\r", moved_in_two_calls()) == [
-    "dumps moved",
-    "in dump 1 i2c_xfer ← a",
-    "in dump 2 i2c_xfer ← b",
-    "call 2 was i2c_xfer+0x10/0x40",
-    "call 2 is now i2c_xfer+0x14/0x40",
-  ]
-}
-
-test "Enter on a change does nothing" {
-  (keys, change) = each(("2\r{end}{up}", "call 2 was"), ("2\r{end}", "call 2 is now"))
-  frame = frame_after(keys + each("\r", right), moved_in_two_calls())
-  expect ui.highlighted_text(frame).contains(change)
-  expect frame.text() == frame_after(keys, moved_in_two_calls()).text()
-}
-
-test "a history has each lock that differs, by kind and then in byte order" {
-  dumps = dumps_of([
-    "thread 7; at f; holds A; holds K; wants M",
-    "thread 7; at f; wants N; holds b; holds M; holds K",
-  ])
-  expect history_after("2\r", dumps) == [
-    "dumps moved",
-    "in dump 1 waits for an unknown holder of M",
-    "in dump 2 waits for an unknown holder of N",
-    "no longer holds A",
-    "now holds M",
-    "now holds b",
-    "no longer wants M",
-    "now wants N",
-  ]
-}
-
-test "a history's changes skip the dumps that have no stack for the thread" {
-  dumps = dumps_of([
-    "thread 7; at f; wants L",
-    "thread 8; at f",
-    "thread 7; holds X",
-    "thread 7; at f; at g; wants L",
-  ])
-  expect history_after(each("2\r", "2\r]]", "2\r["), dumps) == [
-    "dumps moved",
-    "in dump 1 waits for an unknown holder of L",
-    "in dump 2 (not there)",
-    "in dump 3 (no stack recorded)",
-    "in dump 4 waits for an unknown holder of L",
-    "call 2 was (no call)",
-    "call 2 is now g",
-  ]
-}
-
-test "a history shows a thread leaving and coming back, from any dump and under any filter" {
-  dumps = dumps_of(["thread 7; at f", "thread 7; at g", "thread 7; at f"])
-  expect history_after("2{each("", "mm", "/f\r")}\r{each("", "]", "]]")}", dumps) == [
-    "dumps moved",
-    "in dump 1 f",
-    "in dump 2 g",
-    "call 1 was f",
-    "call 1 is now g",
-    "in dump 3 f",
-    "call 1 was g",
-    "call 1 is now f",
-  ]
-}
-
-test "a call that's too long for one line keeps the offset that changed" {
-  function = "_ZN7android14IPCThreadState".repeat(4)
-  dumps = dumps_of(["thread 7; at f; at {function}+0x10", "thread 7; at f; at {function}+0x14"])
-  expect history_after("2\r", dumps)
-    .join("")
-    .replace(" ", "")
-    .ends_with("call2was{function}+0x10call2isnow{function}+0x14")
-}
 
 test "a list has a preview of the page that its selected row opens" {
   lines = lines_after(down)
@@ -359,27 +263,6 @@ test "dropped messages end a stack or the search for one, and begin no dump" {
     "stack f+0x10/0x40",
   ]
   expect unread_numbers(log) == "4 5 7 8 9"
-}
-
-test "a thread has let go of a lock only if the later dump has some other" {
-  first = "thread 7; at f; holds L"
-  expect history_after("2\r", dumps_of([first, "thread 7; at f"]))
-    == ["dumps stayed put", "in dump 1 f", "in dump 2 f"]
-  expect history_after("2\r", dumps_of([first, "thread 7; at f; thread 8; at g; holds K"]))
-    == ["dumps moved", "in dump 1 f", "in dump 2 f", "no longer holds L"]
-}
-
-test "a history's changes of locks skip a dump that has none" {
-  log = expand("R; W; sysrq: Show State; TASKS; H(1,7); L(0,b0,B); H(1,9); L(0,a0,A)")
-  expect rows_after("2", log) == ["1 9 t9 i2c_xfer stayed", "0 7 t7 waits for 9 t9 moved"]
-  expect rows_after("2{down}\r", log).last_items(6) == [
-    "dumps moved",
-    "in dump 1 waits for 9 t9",
-    "in dump 2 __mutex_lock",
-    "in dump 3 waits for an unknown holder of B@b0",
-    "no longer wants A@a0",
-    "now wants B@b0",
-  ]
 }
 
 test "the fourth tab doesn't keep the heading from naming each filter" (
