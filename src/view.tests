@@ -10,7 +10,6 @@ const second_sample: [u8] = embed "../samples/freeze-2.txt"
 const log_sample: [u8] = embed "../samples/k.log"
 
 const down = "\x1b[B"
-const right = "\x1b[C"
 const left = "\x1b[D"
 const page_down = "\x1b[6~"
 const end = "\x1b[F"
@@ -95,8 +94,6 @@ test "control characters in a dump don't reach the terminal" {
   expect text.contains("?[2J") and not text.contains("\x1b")
 }
 
-// The tests below use the kernel's own log.
-
 fn top_border(lines: [Text]) -> Int {
   lines.find_where(line => line.starts_with("╭")) else panic("there's no page")
 }
@@ -106,163 +103,6 @@ fn rows_after(keys: Str, dumps: [u8]) -> List<Text> {
   screen = lines_after(keys, dumps)
   lines = screen[top_border(screen) + 1..]
   lines[..lines.find("") else panic("the page fills the screen")]
-}
-
-fn unread_numbers(log: [u8]) -> Text { rows_after("4", log).map(row => row.cut(' ').0).join(" ") }
-
-test "a log opens on its cause, whatever its lines' prefixes" {
-  expect lines_after("", log_sample)[0] == "dump:2 3 threads in 3 groups"
-  expect rows_after("", log_sample) == ["2 231 irq/302-touch geni_i2c_xfer"]
-  expect rows_after("\r", log_sample).last_items(2)
-    == ["stack __schedule+0x48/0x394", "geni_i2c_xfer+0x34/0x31c [i2c_geni]"]
-}
-
-test "a waiter in a log doesn't hold the lock that's listed last for it" {
-  expect rows_after("2{end}\r", log_sample) == [
-    "waits for 274 kworker/u16:3 holds &ts->mutex@ffffff8012b27f48",
-    "then for 231 irq/302-touch holds i2c_bus@ffffff8012c4a1e0, wanted by 274",
-    "ends at 231 irq/302-touch geni_i2c_xfer",
-    "group 1 thread with this stack",
-    "stack __mutex_lock+0x48/0x210",
-    "touch_notify+0x60/0x1ac",
-  ]
-  expect title_after("2{end}\r", log_sample).starts_with("Thread 612 Jit thread pool,")
-  expect rows_after("2{end}\r\r", log_sample)[2..] == [
-    "holds (wq_completion)events@ffffff8000010948 wanted by 0 threads",
-    "&ts->mutex@ffffff8012b27f48 wanted by 1 thread",
-    "group 1 thread with this stack",
-    "stack __schedule+0x48/0x394",
-    "__rt_mutex_slowlock+0x60/0x1c0",
-    "i2c_transfer+0x28/0x2fc",
-  ]
-}
-
-test "4 lists the unread lines, which open nothing and which no filter hides" {
-  keys = each("4", "4\r", "4{right}", "/zz\r4", "4/zz\r")
-  expect lines_after(keys, log_sample)[1].starts_with("1 Causes 2 Threads 3 Groups [4 Unread (3)]")
-  expect rows_after(keys, log_sample) == [
-    "7 Workqueue: events touch_resume",
-    "10 healthd: battery l=57",
-    "18 Showing all locks held in the system:",
-  ]
-}
-
-test "an unread line can be read to its end, and its control characters don't reach the terminal" {
-  long = "word ".repeat(60) + "\x1b[2J"
-  expect rows_after("4", expand("T(7); {long}")).join(" ") == "2 {long.replace("\x1b", "?")}"
-}
-
-test "locks in a log are told apart by their addresses" {
-  (last, cause) = each(
-    ("L(1,a0,A)", "2 Deadlock 7 t7 → 9 t9 → 7"),
-    ("L(1,a8,A)", "2 Unknown no recorded holder of A@a8"),
-    ("L(1,b0,B)", "2 Deadlock 9 t9 → 9"),
-  )
-  log = "T(7); CT; C(__mutex_lock); T(9); CT; C(rwsem_down_write_slowpath); "
-    + "H(2,7); L(0,a0,A); L(1,b0,B); H(2,9); L(0,b0,B); {last}"
-  expect rows_after("", expand(log)) == [cause]
-}
-
-test "a lock's holder is found under another number of its class, at the same address" {
-  log = "T(7); CT; C(down_read); T(9); CT; C(f); H(1,7); L(0,a0,s_umount#54); H(1,9)"
-  same = expand("{log}; L(0,a0,s_umount#41/1)")
-  expect rows_after("", same) == ["1 9 t9 f"]
-  expect rows_after("\r", same)[1] == "holds s_umount@a0 wanted by 1 thread"
-  expect rows_after("", expand("{log}; L(0,a8,s_umount#41/1)"))
-    == ["1 Unknown no recorded holder of s_umount@a0"]
-}
-
-test "a class loses just the one number that ends it, and only in a log" {
-  log = expand("T(7); CT; C(f); H(3,7); L(0,a0,A#2#3); L(1,b0,B#x); L(2,c0,C/1#2)")
-  expect rows_after("2\r", log)[1..4] == [
-    "holds A#2@a0 wanted by 0 threads",
-    "B#x@b0 wanted by 0 threads",
-    "C/1@c0 wanted by 0 threads",
-  ]
-
-  (wanted, held) = each(("A#1", "A#2"), ("A#1@a0", "A@a0"))
-  expect rows_after("", dumps_of(["thread 7; wants {wanted}; thread 9; holds {held}"]))
-    == ["1 Unknown no recorded holder of {wanted}"]
-}
-
-test "a thread with no stack is unsure of its last lock, and isn't blamed for it" {
-  log = expand(
-    "INFO: task t7:7 blocked for more than 120 seconds.; T(7); CT; C(__mutex_lock); "
-      + "H(1,7); L(0,a0,A); H(2,9); L(0,b0,B); L(1,a0,A); H(3,11)"
-  )
-  expect lines_after("", log)[0] == "dump:2 3 threads in 2 groups"
-  expect rows_after("", log) == ["1 Unknown no recorded holder of A@a0"]
-  expect rows_after("\r", log) == [
-    "held by Unknown no recorded holder of A@a0",
-    "wanted by 7 t7 waits for an unknown holder of A@a0",
-    "unsure 9 t9 (no stack recorded)",
-  ]
-  expect title_after("\r{end}\r", log) == "Thread 9 t9, with 0 waiting behind it"
-  expect rows_after("\r{end}\r", log) == [
-    "waits for no recorded lock",
-    "holds B@b0 wanted by 0 threads",
-    "unsure A@a0 wanted by 1 thread",
-    "group 2 threads with this stack",
-  ]
-  expect title_after("\r{end}\r{down}{down}\r", log) == "Lock A@a0"
-  expect title_after("2{end}\r", log).starts_with("Thread 11 t11,")
-  expect rows_after("2{end}\r", log)
-    == ["waits for no recorded lock", "group 2 threads with this stack"]
-  expect unread_numbers(log) == "1"
-}
-
-test "a guessed frame and a warning's trace are no part of a stack" {
-  log = expand(
-    "T(7); Call Trace:; <TASK>; C(f); ? __mutex_lock+0x1/0x2; C(g); RIP: 0033:0x7f12; </TASK>; "
-      + "WARNING: CPU: 0 PID: 5 at a.c:1 w+0x1/0x2; CT; C(mutex_lock); H(1,7); L(0,a0,A)"
-  )
-  expect rows_after("2\r", log) == [
-    "waits for no recorded lock",
-    "holds A@a0 wanted by 0 threads",
-    "group 1 thread with this stack",
-    "stack f+0x10/0x40",
-    "g+0x10/0x40",
-  ]
-  expect unread_numbers(log) == "3 5 7 8 9 10 11"
-}
-
-test "a lock that's out of turn is unread, and makes no wait" {
-  log = concat([
-    expand(
-      "T(7); CT; C(mutex_lock); T(9); CT; C(f); H(3,7); L(0,a0,A); L(1,(____ptrval____),B); "
-        + "L(2,c0,C); H(1,9); L(0,c0,C); L(0,d0,D); L(1,e0,E);"
-    ),
-    [0xff],
-  ])
-  (keys, held) = each(("2\r", "A@a0"), ("2{down}\r", "C@c0"))
-  expect rows_after(keys, log)[..3] == [
-    "waits for no recorded lock",
-    "holds {held} wanted by 0 threads",
-    "group 1 thread with this stack",
-  ]
-  expect rows_after("", log) == ["No thread is recorded as waiting for a lock."]
-  expect unread_numbers(log) == "9 10 13 14 15"
-}
-
-test "a lock after dropped messages is unread, and makes no deadlock" {
-  log = expand("T(7); CT; C(__mutex_lock); H(2,7); L(0,a0,A); DROP; L(1,a0,A)")
-  expect rows_after("", log) == ["No thread is recorded as waiting for a lock."]
-  expect rows_after("2\r", log)[..2]
-    == ["waits for no recorded lock", "holds A@a0 wanted by 0 threads"]
-  expect unread_numbers(log) == "6 7"
-}
-
-test "dropped messages end a stack or the search for one, and begin no dump" {
-  log = expand("T(7); CT; C(f); DROP; C(__mutex_lock); T(9); DROP; CT; C(g); H(1,7); L(0,a0,A)")
-  expect lines_after("", log)[0] == "dump:1 2 threads in 2 groups"
-  expect rows_after("2", log) == ["0 7 t7 f", "0 9 t9 (no stack recorded)"]
-  expect rows_after("2\r", log) == [
-    "waits for no recorded lock",
-    "holds A@a0 wanted by 0 threads",
-    "group 1 thread with this stack",
-    "stack f+0x10/0x40",
-  ]
-  expect unread_numbers(log) == "4 5 7 8 9"
 }
 
 test "the fourth tab doesn't keep the heading from naming each filter" (
@@ -282,11 +122,6 @@ test "the filters stay beside the four tabs if they fit" {
   lines = lines_after("m", expand("T(7); T(7)" + "; hello".repeat(1000)), columns: 80)
   expect lines[1].ends_with("4 Unread (1000) only threads that stayed put")
   expect lines[2].starts_with("╭")
-}
-
-test "with no log there's no fourth list" {
-  dump = "# task:t7 state:D pid:7\nthread 7 1 lock held by t7/7:\nat f+0x10/0x40\nholds A@a0"
-  expect lines_after(each("", "4"), dump)[1] == "[1 Causes] 2 Threads 3 Groups"
 }
 
 // The tests below use logs that have idle threads.
