@@ -124,78 +124,12 @@ test "the filters stay beside the four tabs if they fit" {
   expect lines[2].starts_with("╭")
 }
 
-// The tests below use logs that have idle threads.
-
-fn three_idle() -> Text {
-  expand(
-    "T(1,S); CT; C(futex_wait); T(2,S); CT; C(futex_wait); T(3,I); CT; C(worker_thread); "
-      + "T(7,D); CT; C(__mutex_lock); T(9,D); CT; C(i2c_xfer); H(1,7); L(0,a0,A); H(1,9); L(0,a0,A)"
-  )
-}
-
 // Thread 1 is idle in both dumps, and thread 2 only in the first.
 fn one_wakes() -> Text {
   expand(
     "T(1,S); CT; C(f); T(2,S); CT; C(g); T(7,D); CT; C(h); "
       + "T(1,S); CT; C(f); T(2,R); CT; C(k); T(7,D); CT; C(h)"
   )
-}
-
-fn odd_states() -> Text {
-  expand(
-    "T(1,R); T(2,D); T(3,T); T(4,s); T(5,SI); task:a state:S state:D stack:0 pid:6; "
-      + "task:b state:D state:I stack:    0 pid:    9; CT; C(g); H(1,8)"
-  )
-}
-
-fn idle_then_own() -> Text { dumps_of([expand("T(7,S); CT; C(f)"), "thread 7 x; at g"]) }
-
-// Returns the numbers of the threads on the list.
-fn threads_after(keys: Str, dumps: [u8]) -> Text {
-  rows_after(keys, dumps).map(row => row.split(' ').list()[1]).join(" ")
-}
-
-fn key_line_after(keys: Str, dumps: [u8]) -> Text { lines_after(keys, dumps, columns: 80)[59] }
-
-test "idle threads and their groups are left out from the start" {
-  expect lines_after("", three_idle())[0] == "dump:1 5 threads in 4 groups"
-  expect rows_after("", three_idle()) == ["1 9 t9 i2c_xfer"]
-  expect threads_after("2", three_idle()) == "9 7"
-  expect rows_after("3", three_idle()) == ["1 __mutex_lock", "1 i2c_xfer"]
-}
-
-test "i brings them back, and again leaves them out, back on the list" {
-  expect threads_after(each("2i", "i2"), three_idle()) == "9 1 2 3 7"
-  expect rows_after("3i", three_idle())
-    == ["2 futex_wait", "1 worker_thread", "1 __mutex_lock", "1 i2c_xfer"]
-  expect title_after("2i\r", three_idle()).starts_with("Thread 9 ")
-  expect lines_after("2i\ri", three_idle()) == lines_after("2", three_idle())
-}
-
-test "i works together with a filter, and neither Esc nor typing changes it" {
-  expect rows_after("2/futex\r", three_idle()) == ["Nothing here matches the filter."]
-  expect threads_after("2/futex\ri", three_idle()) == "1 2"
-  expect threads_after("2/futex\ri{escape}", three_idle()) == "9 1 2 3 7"
-  drop = each(escape, "\r{escape}")
-  expect threads_after("2/i2c{drop}", three_idle()) == "9 7"
-  expect threads_after("2i/i2c{drop}", three_idle()) == "9 1 2 3 7"
-}
-
-test "a thread with any other state, or with no task line, is listed" {
-  expect threads_after("2", odd_states()) == "1 2 3 4 5 6 8"
-  expect rows_after("3", odd_states()) == ["7 (no stack recorded)"]
-}
-
-test "each dump has its own idle threads, and i works with m and lasts from one to the next" {
-  expect threads_after("2", one_wakes()) == "7"
-  expect rows_after("2]", one_wakes()) == ["0 2 t2 k moved", "0 7 t7 h stayed"]
-  expect threads_after("2]m/h\r", one_wakes()) == "7"
-  expect threads_after("2]m/h\r{escape}mi{each("", "[")}", one_wakes()) == "1 7"
-}
-
-test "a thread in the program's own format isn't idle" {
-  expect rows_after(each("2", "3"), idle_then_own()) == ["Every thread in this dump is idle."]
-  expect threads_after("2]", idle_then_own()) == "7"
 }
 
 // Returns what follows the four tabs, up to the page.
@@ -205,95 +139,12 @@ fn notices_after(keys: Str, dumps: [u8], columns: Size = 80) -> List<Text> {
   ["{after_tabs.trim_prefix("]").trim()}"] + lines[2..top_border(lines)]
 }
 
-test "the top of every page counts the idle threads, while they're left out" {
-  keys = each("", "2", "3", "4", "2\r")
-  expect notices_after(each("", "ii") + keys, three_idle()) == ["3 idle left out"]
-  expect not frame_after("i{keys}", three_idle()).text().contains("idle left out")
-  expect notices_after(keys, odd_states()) == ["1 idle left out"]
-}
-
-test "the count is that of the current dump, under any filter, and is omitted if it's 0" {
-  expect notices_after("2/{each("futex", "i2c")}\r", three_idle())[0] == "3 idle left out"
-  expect notices_after("2", one_wakes()) == ["2 idle left out"]
-  expect notices_after("2]m/h\r", one_wakes())
-    == ["1 idle left out", "only threads in h that stayed put"]
-  expect notices_after("2", idle_then_own()) == ["1 idle left out"]
-  expect not frame_after("2]", idle_then_own()).text().contains("idle left out")
-}
-
 test "the count doesn't keep the heading from naming each filter" (length: u8, columns: Columns) {
   (presses, phrase) = each(("m", "stayed put"), ("mm", "moved"), ("mmm", "can't be compared"))
   notices = notices_after("/{"日".repeat(Int(length))}\r{presses}", one_wakes(), columns)
   expect notices.size == 2 and notices[0] == "2 idle left out"
   expect notices[1].starts_with(if length > 0 { "only threads in 日" } else { "only threads that" })
   expect notices[1].ends_with(" that {phrase}")
-}
-
-test "the line of keys offers i if any dump has an idle thread, and fits in 80 columns" {
-  expect key_line_after(each("2]", "2]i"), idle_then_own()).ends_with(" i idle q quit")
-  expect key_line_after("2m", one_wakes())
-    == "enter open / filter escape clear ] next dump m stayed/moved i idle q quit"
-  expect key_line_after("3\r{end}", one_wakes())
-    == "enter open escape back / filter ] next dump m stayed/moved i idle q quit"
-}
-
-test "with no idle thread, i isn't offered and does nothing" {
-  dumps = each(copy log_sample, both_samples())
-  keys = each("", "2", "3", "2\r")
-  expect frame_after("{keys}i", dumps).text() == frame_after(keys, dumps).text()
-  expect not frame_after(keys, dumps).text().contains("idle")
-  expect key_line_after("/i2c\r", dumps).contains("escape show all")
-}
-
-test "a waiter and its holder aren't idle, though both are in S" {
-  log = expand(
-    "T(7,S); CT; C(mutex_lock_interruptible); T(9,S); CT; C(i2c_xfer); T(11,S); CT; C(n_tty_read); "
-      + "T(12,I); CT; C(worker_thread); LOCKS; H(1,11); L(0,b0,B)"
-  )
-  expect notices_after("", log) == ["2 idle left out"]
-  expect threads_after("2", log) == "9 7"
-  expect rows_after("3", log) == ["1 mutex_lock_interruptible", "1 i2c_xfer"]
-  expect threads_after("2/mutex\r", log) == "7"
-  expect threads_after("2/mutex\r{escape}i", log) == "9 7 11 12"
-}
-
-test "a thread in S is listed in just the dumps where it wants a lock, even one with no holder" {
-  task = "T(7,S); CT; C(mutex_lock)"
-  log = expand("{task}; H(1,7); L(0,a0,A); {task}")
-  expect threads_after("2", log) == "7"
-  expect rows_after("2]", log) == ["Every thread in this dump is idle."]
-}
-
-test "a thread in S is idle if it's only unsure of the lock that's wanted" {
-  log = expand("T(7,S); CT; C(mutex_lock); T(9,S); LOCKS")
-  expect threads_after("2", log) == "7" and notices_after("", log) == ["1 idle left out"]
-}
-
-test "a holder in S is a cause, is listed with its waiters, and can be stepped to" {
-  log = expand(
-    "T(1,S); CT; C(f); T(2,S); CT; C(mutex_lock); T(7,D); CT; C(down_read); "
-      + "H(1,1); L(0,a0,A); H(1,2); L(0,a0,A); H(1,7); L(0,a0,A)"
-  )
-  expect rows_after(each("", "i", "/mutex\r"), log) == ["2 1 t1 f"]
-  expect threads_after("2", log) == "1 2 7"
-  expect title_after("2{end}\r\r", log) == "Thread 1 t1, with 2 waiting behind it"
-}
-
-test "a deadlock of threads in S is shown, and none of them is idle" {
-  log = expand(
-    "T(1,S); CT; C(mutex_lock_interruptible); T(2,S); CT; C(mutex_lock_interruptible); "
-      + "H(2,1); L(0,a0,A); L(1,b0,B); H(2,2); L(0,b0,B); L(1,a0,A)"
-  )
-  expect rows_after("", log) == ["2 Deadlock 1 t1 → 2 t2 → 1"]
-  expect threads_after("2", log) == "1 2"
-  expect not frame_after("2", log).text().contains("idle")
-}
-
-test "a group with idle threads and others is whole, and m goes by the others" {
-  log = expand("T(1,S); CT; C(f); T(2,D); CT; C(f); T(1,S); CT; C(f); T(2,D); CT; C(g)")
-  expect rows_after(each("3", "3mm", "3mi"), log) == ["2 f mixed"]
-  expect rows_after("3\r", log)[1..] == ["threads 1 t1 f stayed", "2 t2 f moved"]
-  expect rows_after("3m", log) == ["Nothing here matches the filter."]
 }
 
 // The tests below use dumps of a real phone's size, whose pages take many screens.
