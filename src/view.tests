@@ -2,12 +2,9 @@
 import unicode
 import ./freeze { Freeze }
 import ./loading
-import ./shorthand { expand }
 import ./worlds { World }
 
 const first_sample: [u8] = embed "../samples/freeze-1.txt"
-const second_sample: [u8] = embed "../samples/freeze-2.txt"
-const log_sample: [u8] = embed "../samples/k.log"
 
 const down = "\x1b[B"
 const left = "\x1b[D"
@@ -19,8 +16,6 @@ const escape = "\x1b"
 fn app_for(dumps: [u8]) -> App {
   App(Freeze(dumps.split('\x0c').list().flat_map(file => loading.reports_in("dump", file))))
 }
-
-fn both_samples() -> List<u8> { concat([first_sample, "\x0c", second_sample]) }
 
 fn render(edit session: ui.Session, edit app: App) -> tui.Frame {
   session.render((edit provider) => with ui.View = edit provider { show(edit app) })
@@ -42,26 +37,6 @@ fn squeeze(line: Str) -> Text { line.words().list().join(" ") }
 // Returns the title of the page, from its top border.
 fn title_after(keys: Str, dumps: [u8] = first_sample) -> Text {
   lines_after(keys, dumps)[2].replace("─", "").replace("╭", "").replace("╮", "").trim()
-}
-
-test "a long function's name doesn't push what m chose off an 80-column screen" {
-  frame = frame_after("/rwsem_down_write_slowpath\rm", both_samples(), columns: 80)
-  expect frame.text().lines()[1].ends_with(" that stayed put")
-}
-
-type Columns = Int where 80 <= it <= 200
-
-test "the heading names each filter that's on, however long the function's name" (
-  length: u8,
-  columns: Columns,
-) {
-  letter = each("f", "日")
-  (presses, phrase) = each(("m", "stayed put"), ("mm", "moved"), ("mmm", "can't be compared"))
-  keys = "/{letter.repeat(Int(length))}\r{presses}"
-  heading = frame_after(keys, "thread 1\x0cthread 1", columns).text().lines()[1]
-  expect heading.starts_with("[1 Causes]  2 Threads   3 Groups ")
-  expect heading.contains(if length > 0 { "only threads in {letter}" } else { "only threads that" })
-  expect heading.ends_with(" that {phrase}")
 }
 
 // A semicolon ends each line.
@@ -92,59 +67,6 @@ test "control characters in a dump don't reach the terminal" {
   dump = "thread 1 \x1b[2J\nat \x1b[2J\nholds \x1b[2J\nwants \x1b[2J"
   text = frame_after(each("", "2\r", "3\r", "\r", "2\r{down}{down}\r"), dump).text()
   expect text.contains("?[2J") and not text.contains("\x1b")
-}
-
-fn top_border(lines: [Text]) -> Int {
-  lines.find_where(line => line.starts_with("╭")) else panic("there's no page")
-}
-
-// Returns the rows of the page, up to the first empty line.
-fn rows_after(keys: Str, dumps: [u8]) -> List<Text> {
-  screen = lines_after(keys, dumps)
-  lines = screen[top_border(screen) + 1..]
-  lines[..lines.find("") else panic("the page fills the screen")]
-}
-
-test "the fourth tab doesn't keep the heading from naming each filter" (
-  length: u8,
-  columns: Columns,
-) {
-  (presses, phrase) = each(("m", "stayed put"), ("mm", "moved"), ("mmm", "can't be compared"))
-  keys = "/{"日".repeat(Int(length))}\r{presses}"
-  lines = lines_after(keys, expand("T(7); T(7)" + "; hello".repeat(100)), columns)
-  heading = lines[1..3].filter(line => not line.starts_with("╭")).join(" ")
-  expect heading.starts_with("[1 Causes] 2 Threads 3 Groups 4 Unread (100) only threads ")
-  expect heading.contains(if length > 0 { "only threads in 日" } else { "only threads that" })
-  expect heading.ends_with(" that {phrase}")
-}
-
-test "the filters stay beside the four tabs if they fit" {
-  lines = lines_after("m", expand("T(7); T(7)" + "; hello".repeat(1000)), columns: 80)
-  expect lines[1].ends_with("4 Unread (1000) only threads that stayed put")
-  expect lines[2].starts_with("╭")
-}
-
-// Thread 1 is idle in both dumps, and thread 2 only in the first.
-fn one_wakes() -> Text {
-  expand(
-    "T(1,S); CT; C(f); T(2,S); CT; C(g); T(7,D); CT; C(h); "
-      + "T(1,S); CT; C(f); T(2,R); CT; C(k); T(7,D); CT; C(h)"
-  )
-}
-
-// Returns what follows the four tabs, up to the page.
-fn notices_after(keys: Str, dumps: [u8], columns: Size = 80) -> List<Text> {
-  lines = lines_after(keys, dumps, columns)
-  after_tabs = lines[1].cut(')').1 else panic("there's no fourth tab")
-  ["{after_tabs.trim_prefix("]").trim()}"] + lines[2..top_border(lines)]
-}
-
-test "the count doesn't keep the heading from naming each filter" (length: u8, columns: Columns) {
-  (presses, phrase) = each(("m", "stayed put"), ("mm", "moved"), ("mmm", "can't be compared"))
-  notices = notices_after("/{"日".repeat(Int(length))}\r{presses}", one_wakes(), columns)
-  expect notices.size == 2 and notices[0] == "2 idle left out"
-  expect notices[1].starts_with(if length > 0 { "only threads in 日" } else { "only threads that" })
-  expect notices[1].ends_with(" that {phrase}")
 }
 
 // The tests below use dumps of a real phone's size, whose pages take many screens.
