@@ -94,6 +94,14 @@ test "a file with no task line or lock heading isn't a log, and is refused" {
   expect main() == 1 and Log.lines.size == 1 and Log.lines[0].starts_with("blockers: a.txt:1: ")
 }
 
+test "a log with another kind of prefix is refused"
+    with Env = FakeEnv { vars: Map(), arguments: ["k.log"] } {
+  Fs.write_file("k.log", "Jan  9 05:00:00 phone kernel: " + expand("T(7)"))
+  expect main() == 1
+  expect Log.lines
+    == ["blockers: k.log:1: expected a line that starts with thread, at, holds, wants or #"]
+}
+
 test "a log's dumps count in order, among the other files'"
     with Env = FakeEnv { vars: Map(), arguments: ["a.txt", "k.log", "b.txt"] } {
   run_as_written()

@@ -17,6 +17,20 @@ test "it says so if nobody waits" {
     == ["No thread is recorded as waiting for a lock."]
 }
 
+test "causes that tie have threads by number, and then unknown locks in byte order" {
+  dump = loaded([
+    "thread 1; wants b; thread 2; wants a; thread 3; wants B; thread 9; holds y; "
+      + "thread 8; holds z; thread 4; wants y; thread 5; wants z",
+  ])
+  expect screen_after("", dump).rows == [
+    "1 8 (no stack recorded)",
+    "1 9 (no stack recorded)",
+    "1 Unknown no recorded holder of B",
+    "1 Unknown no recorded holder of a",
+    "1 Unknown no recorded holder of b",
+  ]
+}
+
 test "2 ranks the threads" {
   screen = screen_after("2")
   expect screen.rows[1..3] == [
@@ -39,6 +53,23 @@ test "groups that tie are in the order of the dump" {
 test "a group is named even if it has no stack, or only the scheduler's" {
   expect screen_after("3", loaded(["thread 1; thread 2; at __schedule"])).rows
     == ["1 (no stack recorded)", "1 __schedule"]
+}
+
+test "only a group's summary leaves out the scheduler's frames, and only those at the top" {
+  dump = loaded([
+    "thread 1; at __switch_to; at __schedule; at io_schedule; at f; at schedule; at g; "
+      + "thread 2; at f; at schedule; at g",
+  ])
+  expect screen_after("3", dump).rows == ["1 f ← schedule ← g", "1 f ← schedule ← g"]
+  expect screen_after("3\r", dump).rows == [
+    "stack __switch_to",
+    "__schedule",
+    "io_schedule",
+    "f",
+    "schedule",
+    "g",
+    "threads 1 f ← schedule ← g",
+  ]
 }
 
 test "the arrows move the selection" {
@@ -87,6 +118,14 @@ test "a deadlock's page has each wait of its loop" {
     "loop 901 cameraserver wants mmap_lock@71c5a8, held by 905",
     "905 camera-jpeg wants ion_lock@88e2c0, held by 901",
   ]
+}
+
+test "a deadlock's page names every lock that a thread wants from the next" {
+  dump = loaded(["thread 1; holds c; wants b; wants a; thread 2; holds a; holds b; wants c"])
+  expect screen_after("", dump).rows == ["2 Deadlock 1 → 2 → 1"]
+  expect screen_after("\r", dump).rows
+    == ["loop 1 wants b and a, held by 2", "2 wants c, held by 1"]
+  expect screen_after("2", dump).rows == ["1 1 waits for 2; waits for 2", "1 2 waits for 1"]
 }
 
 test "a group's page has its threads and its stack" {

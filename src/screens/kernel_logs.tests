@@ -94,6 +94,19 @@ test "a thread with no stack is unsure of its last lock, and isn't blamed for it
   expect unread_numbers(log) == "1"
 }
 
+test "a thread that's unsure of its last lock can be a cause, and closes no loop" {
+  log = loaded([
+    "T(7); CT; C(__mutex_lock); H(2,7); L(0,a0,A); L(1,b0,B); H(2,9); L(0,b0,B); L(1,a0,A)",
+  ])
+  expect screen_after("", log).rows == ["1 9 t9 (no stack recorded)"]
+  expect screen_after("\r", log).rows == [
+    "waits for no recorded lock",
+    "holds B@b0 wanted by 1 thread",
+    "unsure A@a0 wanted by 0 threads",
+    "group 1 thread with this stack",
+  ]
+}
+
 // The tests below are about unread lines.
 
 test "4 lists the unread lines, which open nothing and which no filter hides" {
@@ -111,6 +124,13 @@ test "an unread line can be read to its end, and its control characters don't re
   long = "word ".repeat(60) + "\x1b[2J"
   expect screen_after("4", loaded(["T(7); {long}"])).rows.join(" ")
     == "2 {long.replace("\x1b", "?")}"
+}
+
+test "a line that's all in brackets is blank, and one after a late byte-order mark is unread" {
+  marked = "\u{feff}" + expand("T(9)")
+  log = loaded(["T(7); [ 1.0] [ BUG: Invalid wait context ]; [ 1.1] [drm:foo] *ERROR* x; {marked}"])
+  expect screen_after("2", log).rows == ["0 7 t7 (no stack recorded)"]
+  expect unread_numbers(log) == "3 4" and screen_after("4", log).rows[0] == "3 *ERROR* x"
 }
 
 test "with no log there's no fourth list" {

@@ -1,10 +1,16 @@
 // Who stayed put and who moved, and the key m, which chooses among them.
+import ../freeze { Freeze }
 import ../shorthand { loaded }
 import ./samples { both_samples }
-import ./screen { down, screen_after }
+import ./screen { down, escape, screen_after }
 
 const both_stayed: List<Text> = ["1 9 t9 i2c_xfer stayed", "0 7 t7 waits for 9 t9 stayed"]
 const both_unclear: List<Text> = ["1 9 t9 i2c_xfer unclear", "0 7 t7 waits for 9 t9 unclear"]
+
+fn waiter_moves() -> Freeze {
+  first = "thread 7; at f; wants L; thread 9; at g; holds L; thread 8; at h; wants M"
+  loaded([first, first.replace("at f", "at f+0x4")])
+}
 
 test "m goes through those that stayed put, those that moved, the rest, and then all" {
   stayed = screen_after("2m", both_samples())
@@ -23,6 +29,24 @@ test "both filters apply at once, and a group keeps its whole size" {
   expect screen.tab_lines[0].ends_with("only threads in epoll that stayed put")
   expect screen.rows == ["2 do_epoll_wait mixed"]
   expect screen_after("2/epoll\rm", both_samples()).rows == ["0 1 init do_epoll_wait stayed"]
+}
+
+test "m keeps a cause for the threads that it holds up, and the cause keeps its own mark" {
+  (holder, unknown) = ("1 9 g stayed", "1 Unknown no recorded holder of M")
+  expect screen_after(each("", "m"), waiter_moves()).rows == [holder, unknown]
+  expect screen_after("mm", waiter_moves()).rows == [holder]
+  expect screen_after("mmm", waiter_moves()).rows == ["Nothing here matches the filter."]
+}
+
+test "what m chose outlasts a new name, and the Esc that ends its typing" {
+  (holder, other) = ("1 9 g stayed", "0 8 waits for an unknown holder of M stayed")
+  expect screen_after("2m/h\r", waiter_moves()).rows == [other]
+
+  screen = screen_after("2m/h\r/{each("", escape)}", waiter_moves())
+  expect screen.rows == [holder, other]
+  expect screen.tab_lines[0].ends_with(" only threads that stayed put")
+  expect screen_after("2m/h\r/{escape}{escape}", waiter_moves()).rows
+    == [holder, "0 7 waits for 9 moved", other]
 }
 
 test "a deadlock is marked by how its own threads moved" {
