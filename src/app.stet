@@ -30,12 +30,12 @@ pub fn App.new(take freeze: Freeze) -> App {
   claim not result.filter.shows_idle
 
   // It opens on the first dump that has a stack, or on the first if none has.
-  claim every earlier in freeze.reports[..result.dump_at] { not earlier.locks.dump.has_stacks() }
-  claim result.dump_at == 0 or result.report().locks.dump.has_stacks()
+  claim every earlier in freeze.reports[..result.dump_at] { not earlier.dump().has_stacks() }
+  claim result.dump_at == 0 or result.report().dump().has_stacks()
 
   // The harm: the first screen is of a dump that has no stacks, though another has some.
-  claim if any report in freeze.reports { report.locks.dump.has_stacks() } {
-    result.report().locks.dump.has_stacks()
+  claim if any report in freeze.reports { report.dump().has_stacks() } {
+    result.report().dump().has_stacks()
   }
 
   dump_at = freeze.reports.find_where(report => report.has_stacks) else 0

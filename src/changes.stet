@@ -69,7 +69,7 @@ pub spec fn has_changed(reports: [Report], at: Int, id: ThreadId) -> Bool {
 spec fn Change.is_under(self, reports: [Report], at: Int, id: ThreadId) -> Bool {
   any earlier in 0..at {
     are_compared(reports, earlier, at, id, @aspect())
-      and @is_between(reports[earlier].locks.dump.threads[id], reports[at].locks.dump.threads[id])
+      and @is_between(reports[earlier].dump().threads[id], reports[at].dump().threads[id])
   }
 }
 
@@ -82,8 +82,7 @@ pub fn in_dump(reports: [Report], at: Size, id: ThreadId) -> List<Change> {
 
   // The harm: she's told that a thread took or let go of a lock, by a dump that printed none.
   claim if any change in result { change is not :call_was(_, _) | :call_is_now(_, _) } {
-    reports[at].locks.dump.has_locks()
-      and any earlier in 0..at { reports[earlier].locks.dump.has_locks() }
+    reports[at].dump().has_locks() and any earlier in 0..at { reports[earlier].dump().has_locks() }
   }
 
   compare(reports, at, id, :calls) + compare(reports, at, id, :locks)

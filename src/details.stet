@@ -19,7 +19,7 @@ pub spec fn has_whole_chain(shown: [Row], dump: Dump, id: ThreadId) -> Bool {
 // If the thread wants a lock, there's a row for each cause at which its waits end.
 pub spec fn has_every_end(shown: [Row], report: Report, id: ThreadId) -> Bool {
   every finding in report.findings {
-    if is_waiting(report.locks.dump, id) and chains.is_end(report.locks.dump, finding.cause, [id]) {
+    if is_waiting(report.dump(), id) and chains.is_end(report.dump(), finding.cause, [id]) {
       any row in shown { row.is_cause(finding.cause) }
     }
   }
@@ -32,7 +32,7 @@ pub spec fn blames_only_ends(shown: [Row], report: Report, id: ThreadId) -> Bool
 
 spec fn is_end_row(row: Row, report: Report, id: ThreadId) -> Bool {
   any finding in report.findings {
-    row.is_cause(finding.cause) and chains.is_end(report.locks.dump, finding.cause, [id])
+    row.is_cause(finding.cause) and chains.is_end(report.dump(), finding.cause, [id])
   }
 }
 
@@ -41,7 +41,7 @@ spec fn is_waiting(dump: Dump, id: ThreadId) -> Bool {
 }
 
 pub spec fn is_thread_page(shown: [Row], report: Report, id: ThreadId) -> Bool {
-  has_whole_chain(shown, report.locks.dump, id)
+  has_whole_chain(shown, report.dump(), id)
     and has_every_end(shown, report, id)
     and blames_only_ends(shown, report, id)
 }
@@ -79,7 +79,7 @@ fn own_sections(freeze: Freeze, report: Report, id: ThreadId) -> List<Row> {
 }
 
 fn wait_sections(report: Report, id: ThreadId) -> List<Row> {
-  claim has_whole_chain(result, report.locks.dump, id)
+  claim has_whole_chain(result, report.dump(), id)
   claim has_every_end(result, report, id)
   claim blames_only_ends(result, report, id)
 
@@ -92,9 +92,8 @@ fn wait_sections(report: Report, id: ThreadId) -> List<Row> {
 }
 
 fn hop_sections(report: Report, id: ThreadId, ahead: Ahead) -> List<Row> {
-  proved require ahead.is_whole(report.locks.dump, [id]),
-    ahead.has_right_hops(report.locks.dump, [id])
-  claim has_whole_chain(result, report.locks.dump, id)
+  proved require ahead.is_whole(report.dump(), [id]), ahead.has_right_hops(report.dump(), [id])
+  claim has_whole_chain(result, report.dump(), id)
   claim blames_only_ends(result, report, id)
 
   direct = ahead.hops.filter(hop => hop.waiter == id).map(hop => hop_row(report, hop))
@@ -115,8 +114,8 @@ fn hop_sections(report: Report, id: ThreadId, ahead: Ahead) -> List<Row> {
       if is_hop(row, hop) { row.tone == :plain or is_end_row(row, report, id) }
     }
   } by {
-    prove if hop.holder is none { report.locks.dump.is_unknown(hop.lock) }
-    prove chains.is_end(report.locks.dump, :unknown(hop.lock), [id])
+    prove if hop.holder is none { report.dump().is_unknown(hop.lock) }
+    prove chains.is_end(report.dump(), :unknown(hop.lock), [id])
   }
 
   prove every row in direct {
@@ -133,11 +132,11 @@ fn hop_sections(report: Report, id: ThreadId, ahead: Ahead) -> List<Row> {
 }
 
 fn end_section(report: Report, id: ThreadId, ahead: Ahead) -> List<Row> {
-  proved require ahead.is_whole(report.locks.dump, [id])
+  proved require ahead.is_whole(report.dump(), [id])
   claim has_every_end(result, report, id)
   claim blames_only_ends(result, report, id)
   claim every other: ThreadId {
-    if has_link(result, :thread(other)) { report.locks.dump.is_ahead(other, [id]) }
+    if has_link(result, :thread(other)) { report.dump().is_ahead(other, [id]) }
   }
 
   ends = ahead.ends(report.locks, report.findings, [id])
@@ -239,7 +238,7 @@ spec fn has_unsure(shown: [Row], dump: Dump, lock: Lock) -> Bool {
 }
 
 pub fn lock_page(report: Report, lock: Lock) -> List<Row> {
-  claim is_lock_page(result, report.locks.dump, lock)
+  claim is_lock_page(result, report.dump(), lock)
 
   var holders = thread_rows(report, report.locks.holders_of(lock))
   if holders.is_empty() {
@@ -252,7 +251,7 @@ pub fn lock_page(report: Report, lock: Lock) -> List<Row> {
   prove (held_by + wanted_by)[..held_by.size] == held_by
   prove (held_by + wanted_by)[held_by.size..] == wanted_by
   known = held_by + wanted_by
-  prove has_holders_and_waiters(known, report.locks.dump, lock)
+  prove has_holders_and_waiters(known, report.dump(), lock)
   prove (known + unsure)[..known.size] == known
   prove (known + unsure)[known.size..] == unsure
   known + unsure
@@ -268,7 +267,7 @@ pub spec fn is_group_page(shown: [Row], dump: Dump, stack: Stack) -> Bool {
 
 // The stack comes first, since a group can have hundreds of threads.
 pub fn group_page(report: Report, stack: Stack) -> List<Row> {
-  claim is_group_page(result, report.locks.dump, stack)
+  claim is_group_page(result, report.dump(), stack)
 
   section("stack", stack.map(function => Row { subject: function }))
     + section("threads", thread_rows(report, report.groups[stack]))

@@ -25,7 +25,7 @@ pub fn Filter.with_next_motion(self) -> Filter {
 fn Filter.part(self) -> Text { unicode.fold_simple(@trimmed()) }
 
 pub spec fn Filter.keeps(self, freeze: Freeze, report: Report, id: ThreadId) -> Bool {
-  report.locks.dump.threads.get(id) is some(thread)
+  report.dump().threads.get(id) is some(thread)
     and (not @has_function() or has_call(thread, @part()))
     and (if @motion is some(wanted) { motion.is_right(wanted, freeze.reports, id) })
 }
@@ -39,15 +39,15 @@ pub fn Filter.select(self, freeze: Freeze, report: Report) -> Set<ThreadId> {
 
   // The harm: rows are missing, and the screen doesn't say that a filter is on.
   claim if not @is_on() {
-    every id, _ in report.locks.dump.threads { result.has(id) }
+    every id, _ in report.dump().threads { result.has(id) }
   }
 
   part = @part()
-  var chosen = Set.of(report.locks.dump.threads.keys())
+  var chosen = Set.of(report.dump().threads.keys())
   if @has_function() { chosen.retain(id => calls(report.thread(id), part)) }
   prove every id: ThreadId {
     chosen.has(id)
-      == (report.locks.dump.threads.get(id) is some(thread)
+      == (report.dump().threads.get(id) is some(thread)
         and (not @has_function() or has_call(thread, part)))
   }
 
@@ -63,7 +63,7 @@ pub fn Filter.select(self, freeze: Freeze, report: Report) -> Set<ThreadId> {
 pub fn Filter.select_listed(self, freeze: Freeze, report: Report) -> Set<ThreadId> {
   claim every id: ThreadId {
     result.has(id)
-      == (@keeps(freeze, report, id) and (@shows_idle or not report.locks.dump.is_idle(id)))
+      == (@keeps(freeze, report, id) and (@shows_idle or not report.dump().is_idle(id)))
   }
 
   var chosen = @select(freeze, report)

@@ -7,7 +7,7 @@ pub type Freeze { pub readonly reports: List<Report>, motions: Map<ThreadId, Mot
   where reports.size > 0
   claim every id, stored in @motions { motion.is_right(stored, @reports, id) }
   claim every report in @reports {
-    every id, _ in report.locks.dump.threads { @motions.has(id) }
+    every id, _ in report.dump().threads { @motions.has(id) }
   }
 
 pub fn Freeze.new(take reports: List<Report>) -> Freeze {
@@ -18,7 +18,7 @@ pub fn Freeze.new(take reports: List<Report>) -> Freeze {
   for report in reports {
     invariant every id, stored in motions { motion.is_right(stored, reports, id) }
 
-    for id, _ in report.locks.dump.threads {
+    for id, _ in report.dump().threads {
       if not motions.has(id) { motions[id] = motion.motion_of(reports, id) }
     }
   }
@@ -61,9 +61,9 @@ pub fn Freeze.mark(self, ids: [ThreadId]) -> Str {
     every id in ids {
       every a in @reports {
         every b in @reports {
-          if a.locks.dump.has_stacks() and b.locks.dump.has_stacks() {
-            a.locks.dump.threads.get(id) is some(in_a)
-              and b.locks.dump.threads.get(id) is some(in_b)
+          if a.dump().has_stacks() and b.dump().has_stacks() {
+            a.dump().threads.get(id) is some(in_a)
+              and b.dump().threads.get(id) is some(in_b)
               and in_a.calls == in_b.calls
           }
         }

@@ -49,12 +49,10 @@ spec fn has_chosen(groups: Groups, stack: Stack, chosen: Set<ThreadId>) -> Bool 
 pub fn cause_list(report: Report, chosen: Set<ThreadId>) -> List<Row> {
   claim are_causes(
     result,
-    report.findings.filter(
-      finding => chains.is_end(report.locks.dump, finding.cause, chosen.keys())
-    ),
+    report.findings.filter(finding => chains.is_end(report.dump(), finding.cause, chosen.keys())),
   )
 
-  claim if every id, _ in report.locks.dump.threads { chosen.has(id) } {
+  claim if every id, _ in report.dump().threads { chosen.has(id) } {
     are_causes(result, report.findings)
   }
 
@@ -75,12 +73,12 @@ pub fn thread_list(report: Report, chosen: Set<ThreadId>) -> List<Row> {
 
 pub fn group_list(report: Report, chosen: Set<ThreadId>) -> List<Row> {
   claim are_groups(result, report.groups, chosen)
-  claim every id, thread in report.locks.dump.threads {
+  claim every id, thread in report.dump().threads {
     if chosen.has(id) { rows.has_link(result, :group(thread.stack())) }
   }
 
   // Each chosen thread's own stack is that of a group to list.
-  prove every id, thread in report.locks.dump.threads {
+  prove every id, thread in report.dump().threads {
     if chosen.has(id) { has_chosen(report.groups, thread.stack(), chosen) }
   }
 

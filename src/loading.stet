@@ -33,7 +33,7 @@ fn reports_in_log(name: Str, contents: [u8]) -> List<Report> {
   spec gathered = sections.gather(messages.read_lines(contents))
   spec dumps = logs.dumps_of(gathered.0)
   claim result.size == dumps.size and every at, report in result {
-    identical(report.locks.dump, dumps[at].dump) and report.unread_lines() == gathered.1
+    identical(report.dump(), dumps[at].dump) and report.unread_lines() == gathered.1
   }
 
   (found, unread) = sections.gather(messages.read_lines(contents))
@@ -42,5 +42,5 @@ fn reports_in_log(name: Str, contents: [u8]) -> List<Report> {
 }
 
 spec fn have_clean_names(reports: [Report]) -> Bool {
-  every report in reports { logs.has_clean_names(report.locks.dump) }
+  every report in reports { logs.has_clean_names(report.dump()) }
 }

@@ -195,7 +195,7 @@ test "a log gives what its threads would in the program's own format" (seed: u64
   for at, report in freeze.reports {
     expect report.unread_lines().map(line => (line.number, line.text)) == model_unread(log)
 
-    var threads = copy report.locks.dump.threads, unsure = List<Text>(), asleep = Set<Int>()
+    var threads = copy report.dump().threads, unsure = List<Text>(), asleep = Set<Int>()
     for id in threads.keys() {
       if threads[id].unsure.take() is some(lock) { unsure.push("# {id} is unsure of {lock}") }
       if replace(edit threads[id].is_asleep, false) { asleep.add(id) }
@@ -203,7 +203,7 @@ test "a log gives what its threads would in the program's own format" (seed: u64
 
     idle = model_idle(parts[at], files[at])
     expect asleep == model_asleep(parts[at]) and report.idle.size == idle.size
-    expect threads == own.reports[at].locks.dump.threads
+    expect threads == own.reports[at].dump().threads
     expect unsure == files[at].lines().filter(line => line.starts_with("#")).map(line => "{line}")
     for page in [Page.causes, Page.threads, Page.groups] {
       for function in ["", "f"] {

@@ -11,7 +11,8 @@ spec fn has_no_empty_entry(index: Index) -> Bool {
   every _, ids in index { not ids.is_empty() }
 }
 
-// A dump, indexed by lock.
+// A dump, indexed by lock. It keeps the dump so that the two can't disagree. Code that has a Report
+// asks that for the dump.
 pub type Locks { pub readonly dump: Dump, holders: Index, waiters: Index }
   claim every lock: Lock, id: ThreadId { lists(@holders, lock, id) == @dump.holds(id, lock) }
   claim every lock: Lock, id: ThreadId { lists(@waiters, lock, id) == @dump.wants(id, lock) }
@@ -56,10 +57,10 @@ fn list_under(edit index: Index, locks: Set<Lock>, id: ThreadId) {
   }
 }
 
-pub fn Locks.is_empty(self) -> Bool {
-  claim result == not @dump.has_locks()
+pub fn Locks.has_held_or_wanted(self) -> Bool {
+  claim result == @dump.has_locks()
 
-  @holders.is_empty() and @waiters.is_empty()
+  not @holders.is_empty() or not @waiters.is_empty()
 }
 
 pub fn Locks.holders_of(self, lock: Lock) -> Set<ThreadId> {

@@ -14,21 +14,22 @@ pub type Aspect = calls | locks
 // A dump that lacks the thread, or has no stack for it, says nothing about it. One in which no
 // thread has a lock says nothing about its locks.
 pub fn sighting(report: Report, id: ThreadId, aspect: Aspect) -> read Thread? {
-  thread = try report.locks.dump.threads.get(id)
-  if thread.calls.is_empty() or (aspect == :locks and report.locks.is_empty()) { return none }
+  thread = try report.dump().threads.get(id)
+  if thread.calls.is_empty() { return none }
+  if aspect == :locks and not report.locks.has_held_or_wanted() { return none }
   thread
 }
 
 pub spec fn shows(report: Report, id: ThreadId, aspect: Aspect) -> Bool {
-  report.locks.dump.threads.get(id) is some(thread)
+  report.dump().threads.get(id) is some(thread)
     and thread.calls.size > 0
-    and (aspect == :calls or report.locks.dump.has_locks())
+    and (aspect == :calls or report.dump().has_locks())
 }
 
 pub spec fn disagree(a: Report, b: Report, id: ThreadId, aspect: Aspect) -> Bool {
   shows(a, id, aspect)
     and shows(b, id, aspect)
-    and differ(a.locks.dump.threads[id], b.locks.dump.threads[id], aspect)
+    and differ(a.dump().threads[id], b.dump().threads[id], aspect)
 }
 
 pub spec fn differ(a: Thread, b: Thread, aspect: Aspect) -> Bool {
@@ -53,11 +54,17 @@ pub spec fn has_moved(reports: [Report], id: ThreadId) -> Bool {
 
 // Otherwise it stayed put, but only if several dumps have stacks and all of those show it.
 pub spec fn has_stayed(reports: [Report], id: ThreadId) -> Bool {
-  not has_moved(reports, id)
-    and reports.count(report => report.has_stacks) >= 2
-    and every report in reports {
-      if report.locks.dump.has_stacks() { shows(report, id, :calls) }
+  not has_moved(reports, id) and several_have_stacks(reports) and every report in reports {
+    if report.dump().has_stacks() { shows(report, id, :calls) }
+  }
+}
+
+spec fn several_have_stacks(reports: [Report]) -> Bool {
+  any later in 0..reports.size {
+    any earlier in 0..later {
+      reports[earlier].dump().has_stacks() and reports[later].dump().has_stacks()
     }
+  }
 }
 
 pub spec fn is_right(motion: Motion, reports: [Report], id: ThreadId) -> Bool {
@@ -69,6 +76,12 @@ pub fn motion_of(reports: [Report], id: ThreadId) -> Motion {
 
   // A long log has thousands of dumps, so the thread is looked for in all of them just once.
   showing = reports.filter_map(report => if_shown(report, id))
+  prove every aspect: Aspect {
+    any_disagree(reports, id, aspect) == any a in showing {
+      any b in showing { disagree(a, b, id, aspect) }
+    }
+  }
+
   if varies(showing, id, :calls) or varies(showing, id, :locks) { return :moved }
 
   // Only a dump that has stacks can show it, so the counts are equal just if all of those do.
@@ -81,6 +94,7 @@ pub fn motion_of(reports: [Report], id: ThreadId) -> Motion {
     showing.size == reports.count(report => report.has_stacks)
   }
 
+  prove several_have_stacks(reports) == (reports.count(report => report.has_stacks) >= 2)
   if showing.size >= 2 and showing.size == reports.count(report => report.has_stacks) {
     :stayed
   } else {
@@ -102,7 +116,7 @@ fn varies(reports: [read Report], id: ThreadId, aspect: Aspect) -> Bool {
 
   prove every report in reports {
     if shows(report, id, aspect) {
-      seen.size > 0 and not differ(report.locks.dump.threads[id], seen[0], aspect)
+      seen.size > 0 and not differ(report.dump().threads[id], seen[0], aspect)
     }
   }
 
@@ -126,7 +140,7 @@ pub proof fn stackless_dump_is_ignored(
   after: [Report],
   id: ThreadId,
 ) {
-  require not added.locks.dump.has_stacks()
+  require not added.dump().has_stacks()
   claim has_moved(before + [added] + after, id) == has_moved(before + after, id)
   claim has_stayed(before + [added] + after, id) == has_stayed(before + after, id)
 }
@@ -140,7 +154,7 @@ pub spec fn are_renamed(first: [Report], second: [Report]) -> Bool {
 }
 
 spec fn is_renamed(first: Report, second: Report, id: ThreadId) -> Bool {
-  match (first.locks.dump.threads.get(id), second.locks.dump.threads.get(id)) {
+  match (first.dump().threads.get(id), second.dump().threads.get(id)) {
     (some(a), some(b)) => b
       == Thread { ..a, name: b.name, unsure: b.unsure, is_asleep: b.is_asleep }
     (none, none) => true
@@ -159,7 +173,7 @@ pub proof fn names_are_ignored(first: [Report], second: [Report], id: ThreadId) 
   }
 
   prove every at in 0..first.size {
-    first[at].locks.dump.has_locks() == second[at].locks.dump.has_locks()
+    first[at].dump().has_locks() == second[at].dump().has_locks()
   }
 
   prove every i in 0..first.size {

@@ -20,9 +20,7 @@ spec fn is_list(shown: [Row], report: Report, page: Page, chosen: Set<ThreadId>)
   match page {
     :causes => lists.are_causes(
       shown,
-      report.findings.filter(
-        finding => chains.is_end(report.locks.dump, finding.cause, chosen.keys())
-      ),
+      report.findings.filter(finding => chains.is_end(report.dump(), finding.cause, chosen.keys())),
     )
     :threads => lists.are_ranks(shown, report.ranks.filter(rank => chosen.has(rank.id)))
     :groups => lists.are_groups(shown, report.groups, chosen)
@@ -34,7 +32,7 @@ spec fn is_list(shown: [Row], report: Report, page: Page, chosen: Set<ThreadId>)
 // The other pages don't depend on the filter. They're empty if what they're about isn't in the
 // dump.
 spec fn is_detail(shown: [Row], report: Report, page: Page) -> Bool {
-  dump = report.locks.dump
+  dump = report.dump()
   match page {
     :causes | :threads | :groups | :unread => true
     :thread(id) => if dump.threads.has(id) {
@@ -82,8 +80,8 @@ pub fn sheet_for(freeze: Freeze, dump_at: Size, page: Page, filter: Filter) -> S
 
   // The harm: a thread that isn't idle in this dump goes missing along with those that are.
   claim if not filter.is_on() {
-    every id, thread in shown.locks.dump.threads {
-      if not shown.locks.dump.is_idle(id) {
+    every id, thread in shown.dump().threads {
+      if not shown.dump().is_idle(id) {
         (if page == :threads { rows.has_link(result.rows, :thread(id)) })
           and if page == :groups { rows.has_link(result.rows, :group(thread.stack())) }
       }
@@ -91,8 +89,8 @@ pub fn sheet_for(freeze: Freeze, dump_at: Size, page: Page, filter: Filter) -> S
   }
 
   // The harm: she can't find a waiter or its holder on the lists, though the filter matches it.
-  claim every id, thread in shown.locks.dump.threads {
-    if filter.keeps(freeze, shown, id) and shown.locks.dump.is_in_a_wait(id) {
+  claim every id, thread in shown.dump().threads {
+    if filter.keeps(freeze, shown, id) and shown.dump().is_in_a_wait(id) {
       (if page == :threads { rows.has_link(result.rows, :thread(id)) })
         and if page == :groups { rows.has_link(result.rows, :group(thread.stack())) }
     }
@@ -106,13 +104,13 @@ pub fn sheet_for(freeze: Freeze, dump_at: Size, page: Page, filter: Filter) -> S
   // The harm: she's told of a deadlock that isn't there, or the first screen leaves one out.
   claim if page == :causes or page is :thread(_) {
     every row in result.rows {
-      if row.tone == :deadlock { shown.locks.dump.is_closed_loop(row.threads) }
+      if row.tone == :deadlock { shown.dump().is_closed_loop(row.threads) }
     }
   }
 
   claim if page == :causes and not filter.is_on() {
     lists.are_causes(result.rows, shown.findings) and every id: ThreadId {
-      if shown.locks.dump.is_on_closed_loop(id) {
+      if shown.dump().is_on_closed_loop(id) {
         any row in result.rows { row.tone == :deadlock and row.threads.has(id) }
       }
     }
