@@ -222,23 +222,30 @@ proof fn chain_leads_behind(dump: Dump, id: ThreadId, blocking: Set<Lock>, chain
 }
 
 // A thread's rank counts the threads that it holds up, so this covers the ranking too.
-pub proof fn unsure_locks_change_no_cause_or_count(logged: Dump, own: Dump, findings: [Finding]) {
-  require logged.agrees_with(own)
-  claim are_right(findings, logged) == are_right(findings, own)
-  claim every cause: Cause, id: ThreadId { holds_up(logged, cause, id) == holds_up(own, cause, id) }
-
-  prove every id: ThreadId, lock: Lock {
-    logged.holds(id, lock) == own.holds(id, lock) and logged.wants(id, lock) == own.wants(id, lock)
+pub proof fn only_calls_and_locks_decide_causes_and_counts(
+  first: Dump,
+  second: Dump,
+  findings: [Finding],
+) {
+  require first.has_same_calls_and_locks(second)
+  claim are_right(findings, first) == are_right(findings, second)
+  claim every cause: Cause, id: ThreadId {
+    holds_up(first, cause, id) == holds_up(second, cause, id)
   }
 
-  prove every a: ThreadId, b: ThreadId { logged.waits_for(a, b) == own.waits_for(a, b) }
-  prove every id: ThreadId { logged.is_on_closed_loop(id) == own.is_on_closed_loop(id) }
-  prove every cause: Cause { is_recorded(logged, cause) == is_recorded(own, cause) }
+  prove every id: ThreadId, lock: Lock {
+    first.holds(id, lock) == second.holds(id, lock)
+      and first.wants(id, lock) == second.wants(id, lock)
+  }
+
+  prove every a: ThreadId, b: ThreadId { first.waits_for(a, b) == second.waits_for(a, b) }
+  prove every id: ThreadId { first.is_on_closed_loop(id) == second.is_on_closed_loop(id) }
+  prove every cause: Cause { is_recorded(first, cause) == is_recorded(second, cause) }
   prove every id: ThreadId, locks: Set<Lock> {
-    logged.is_behind(id, locks) == own.is_behind(id, locks)
+    first.is_behind(id, locks) == second.is_behind(id, locks)
   }
 
   prove every id: ThreadId, holder: ThreadId {
-    is_behind_thread(logged, id, holder) == is_behind_thread(own, id, holder)
+    is_behind_thread(first, id, holder) == is_behind_thread(second, id, holder)
   }
 }

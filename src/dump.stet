@@ -117,12 +117,12 @@ pub spec fn Dump.is_unknown(self, lock: Lock) -> Bool {
   (any id: ThreadId { @wants(id, lock) }) and every id: ThreadId { not @holds(id, lock) }
 }
 
-// The dumps differ at most in their unsure locks and in which threads are asleep, which the
-// program's own format can't record.
-pub spec fn Dump.agrees_with(self, other: Dump) -> Bool {
+// The dumps have the same threads, which differ at most in their names, their unsure locks and
+// whether they're asleep.
+pub spec fn Dump.has_same_calls_and_locks(self, other: Dump) -> Bool {
   every id: ThreadId {
     match (@threads.get(id), other.threads.get(id)) {
-      (some(a), some(b)) => b == Thread { ..a, unsure: b.unsure, is_asleep: b.is_asleep }
+      (some(a), some(b)) => a.calls == b.calls and a.holds == b.holds and a.wants == b.wants
       (none, none) => true
       else => false
     }

@@ -77,8 +77,8 @@ pub fn Freeze.mark(self, ids: [ThreadId]) -> Str {
 }
 
 // Like the other claims about marks, this is about the calls that return.
-pub proof fn renaming_changes_no_mark(first: Freeze, second: Freeze, ids: List<ThreadId>) {
-  require motion.are_renamed(first.reports, second.reports)
+pub proof fn only_calls_and_locks_decide_marks(first: Freeze, second: Freeze, ids: List<ThreadId>) {
+  require motion.have_same_calls_and_locks(first.reports, second.reports)
   claim if first.mark(ids) returns before {
     if second.mark(ids) returns after { before == after }
   }
@@ -87,6 +87,6 @@ pub proof fn renaming_changes_no_mark(first: Freeze, second: Freeze, ids: List<T
     motion.has_moved(first.reports, id) == motion.has_moved(second.reports, id)
       and motion.has_stayed(first.reports, id) == motion.has_stayed(second.reports, id)
   } by {
-    motion.names_are_ignored(first.reports, second.reports, id)
+    motion.only_calls_and_locks_decide_motion(first.reports, second.reports, id)
   }
 }

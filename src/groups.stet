@@ -31,7 +31,7 @@ pub fn group_by_stack(dump: Dump) -> Groups {
   groups
 }
 
-pub proof fn unsure_locks_change_no_group(logged: Dump, own: Dump, groups: Groups) {
-  require logged.agrees_with(own)
-  claim are_right(groups, logged) == are_right(groups, own)
+pub proof fn only_calls_and_locks_decide_groups(first: Dump, second: Dump, groups: Groups) {
+  require first.has_same_calls_and_locks(second)
+  claim are_right(groups, first) == are_right(groups, second)
 }

@@ -47,7 +47,8 @@ pub spec fn any_disagree(reports: [Report], id: ThreadId, aspect: Aspect) -> Boo
   }
 }
 
-// It moved if two dumps give it different calls, offsets or locks.
+// It moved if two dumps that have a stack for it give it different calls or offsets, or both have
+// locks and give it different ones.
 pub spec fn has_moved(reports: [Report], id: ThreadId) -> Bool {
   any_disagree(reports, id, :calls) or any_disagree(reports, id, :locks)
 }
@@ -145,29 +146,16 @@ pub proof fn stackless_dump_is_ignored(
   claim has_stayed(before + [added] + after, id) == has_stayed(before + after, id)
 }
 
-// The dumps have the same threads, with the same calls and locks, but under any names, asleep or
-// not, and whatever locks they're unsure of.
-pub spec fn are_renamed(first: [Report], second: [Report]) -> Bool {
-  first.size == second.size and every at in 0..first.size {
-    every id: ThreadId { is_renamed(first[at], second[at], id) }
-  }
+pub spec fn have_same_calls_and_locks(first: [Report], second: [Report]) -> Bool {
+  first.size == second.size
+    and every at in 0..first.size { first[at].dump().has_same_calls_and_locks(second[at].dump()) }
 }
 
-spec fn is_renamed(first: Report, second: Report, id: ThreadId) -> Bool {
-  match (first.dump().threads.get(id), second.dump().threads.get(id)) {
-    (some(a), some(b)) => b
-      == Thread { ..a, name: b.name, unsure: b.unsure, is_asleep: b.is_asleep }
-    (none, none) => true
-    else => false
-  }
-}
-
-pub proof fn names_are_ignored(first: [Report], second: [Report], id: ThreadId) {
-  require are_renamed(first, second)
+pub proof fn only_calls_and_locks_decide_motion(first: [Report], second: [Report], id: ThreadId) {
+  require have_same_calls_and_locks(first, second)
   claim has_moved(first, id) == has_moved(second, id)
   claim has_stayed(first, id) == has_stayed(second, id)
 
-  prove every at in 0..first.size { is_renamed(first[at], second[at], id) }
   prove every at in 0..first.size {
     shows(first[at], id, :calls) == shows(second[at], id, :calls)
   }
