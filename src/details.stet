@@ -19,7 +19,7 @@ pub spec fn has_whole_chain(shown: [Row], dump: Dump, id: ThreadId) -> Bool {
 // If the thread wants a lock, there's a row for each cause at which its waits end.
 pub spec fn has_every_end(shown: [Row], report: Report, id: ThreadId) -> Bool {
   every finding in report.findings {
-    if is_waiting(report.dump(), id) and chains.is_end(report.dump(), finding.cause, [id]) {
+    if report.dump().wants_a_lock(id) and chains.is_end(report.dump(), finding.cause, [id]) {
       any row in shown { row.is_cause(finding.cause) }
     }
   }
@@ -34,10 +34,6 @@ spec fn is_end_row(row: Row, report: Report, id: ThreadId) -> Bool {
   any finding in report.findings {
     row.is_cause(finding.cause) and chains.is_end(report.dump(), finding.cause, [id])
   }
-}
-
-spec fn is_waiting(dump: Dump, id: ThreadId) -> Bool {
-  any lock: Lock { dump.wants(id, lock) }
 }
 
 pub spec fn is_thread_page(shown: [Row], report: Report, id: ThreadId) -> Bool {

@@ -70,9 +70,13 @@ pub spec fn Dump.waits_for(self, waiter: ThreadId, holder: ThreadId) -> Bool {
   any lock: Lock { @wants(waiter, lock) and @holds(holder, lock) }
 }
 
+pub spec fn Dump.wants_a_lock(self, id: ThreadId) -> Bool {
+  any lock: Lock { @wants(id, lock) }
+}
+
 // The thread waits, even if the holder is unknown, or is waited for.
 pub spec fn Dump.is_in_a_wait(self, id: ThreadId) -> Bool {
-  (any lock: Lock { @wants(id, lock) }) or any waiter: ThreadId { @waits_for(waiter, id) }
+  @wants_a_lock(id) or any waiter: ThreadId { @waits_for(waiter, id) }
 }
 
 // Lets a claim speak of chains of any length, where a List by itself would have a limit.

@@ -11,7 +11,7 @@ pub fn reports_in(name: Str, contents: [u8]) -> List<Report> {
 
   // No line makes a log be refused.
   claim if any line in messages.read_lines(contents) {
-    line.message is :task(_, _, _) | :heading(_, _, _)
+    line.message is :task(_) | :heading(_, _, _)
   } {
     succeeds
   }

@@ -94,7 +94,7 @@ fn add_section(edit dump: Dump, section: Section) {
 // Lockdep lists a lock that a thread is still waiting for as its last held one.
 fn add_locks(edit thread: Thread, listing: Listing) {
   claim thread.calls == old thread.calls and thread.is_asleep == old thread.is_asleep
-  claim if has_no_locks(old thread) { has_locks(thread, listing) }
+  claim if has_no_locks(old thread) { has_listed_locks(thread, listing) }
   claim if format.has_clean_names(old thread)
       and every lock in listing.locks { format.is_clean(lock) } {
     format.has_clean_names(thread)
@@ -102,14 +102,14 @@ fn add_locks(edit thread: Thread, listing: Listing) {
 
   for turn, lock in listing.locks {
     invariant if has_no_locks(old thread) {
-      has_locks(thread, Listing { count: listing.count, locks: listing.locks[..turn] })
+      has_listed_locks(thread, Listing { count: listing.count, locks: listing.locks[..turn] })
     }
 
     if turn + 1 < listing.count {
       thread.holds.add(lock)
     } else if thread.calls.is_empty() {
       thread.unsure = lock
-    } else if is_waiting(thread.calls) {
+    } else if is_in_lock_function(thread.calls) {
       thread.wants.add(lock)
     } else {
       thread.holds.add(lock)
@@ -117,7 +117,7 @@ fn add_locks(edit thread: Thread, listing: Listing) {
   }
 }
 
-fn is_waiting(calls: [Call]) -> Bool {
+fn is_in_lock_function(calls: [Call]) -> Bool {
   claim result == takes_a_lock(calls)
 
   calls.any(call => waiting_words.any(word => call.function.contains(word)))
@@ -180,7 +180,7 @@ spec fn is_dump_of(dump: Dump, run: [Section]) -> Bool {
 spec fn is_given(thread: Thread, section: Section) -> Bool {
   match section.body {
     :stack(trace) => thread.calls == trace.calls and thread.is_asleep == trace.is_asleep
-    :locks(listing) => has_locks(thread, listing)
+    :locks(listing) => has_listed_locks(thread, listing)
   }
 }
 
@@ -188,7 +188,7 @@ spec fn has_no_locks(thread: Thread) -> Bool {
   thread.holds.size == 0 and thread.wants.size == 0 and thread.unsure is none
 }
 
-spec fn has_locks(thread: Thread, listing: Listing) -> Bool {
+spec fn has_listed_locks(thread: Thread, listing: Listing) -> Bool {
   has_stack = thread.calls.size > 0
   waits = takes_a_lock(thread.calls)
   every lock: Lock {

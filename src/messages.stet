@@ -6,7 +6,7 @@ import ./parse
 
 pub type Message =
   | blank
-  | task(ThreadId, Text, Bool)  // with whether its state is S or I
+  | task(Task)
   | call_trace
   | call(Call)
   | heading(ThreadId, Text, Int)  // with the number of locks that it announces
@@ -14,6 +14,9 @@ pub type Message =
   | show                          // starts with `sysrq: Show`
   | dropped                       // starts with `** N printk messages dropped **`
   | other
+
+// `is_asleep` says whether its state is S or I.
+pub data Task { id: ThreadId, name: Text, is_asleep: Bool }
 
 // `text` is what follows the prefix.
 pub data Line { text: [u8], message: Message }
@@ -93,7 +96,7 @@ fn read_task(text: [u8]) -> Message? {
   padded = try fields.cut_bytes(" pid:").1
   id = try read_id(parse.first_word(padded.trim_start()).0)
   (state, _) = parse.first_word((try fields.strip_prefix(" state:")).trim_start())
-  :task(id, name.trim().utf8_lossy(), state == "S" or state == "I")
+  :task(Task { id, name: name.trim().utf8_lossy(), is_asleep: state == "S" or state == "I" })
 }
 
 // Reads `N locks held by NAME/NUMBER:`.

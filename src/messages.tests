@@ -4,6 +4,10 @@ fn meaning(line: [u8]) -> Message { read_line(line).message }
 
 fn call(function: Str, offset: Str) -> Message { :call(Call { function, offset }) }
 
+fn asleep(id: ThreadId, name: Str) -> Message { :task(Task { id, name, is_asleep: true }) }
+
+fn awake(id: ThreadId, name: Str) -> Message { :task(Task { id, name, is_asleep: false }) }
+
 test "a line's prefix is ignored" {
   prefix = each("", "  ", "<6>", "[  312.1] ", "<14>[ 312.1][ T4410]  ", "[a] [] \t", "\r<6>")
   line = read_line("{prefix}healthd: [l=57] \r")
@@ -31,22 +35,21 @@ test "a task line gives a number and a name, however they're padded" {
     "state:D pid:231 ppid:2 flags:0x8 binder: pid:9 state:up",
   )
   name = each("irq/302-touch", "Jit thread pool", "a state:b pid:3", "f+0x1/0x2", "[a]", "")
-  expect meaning("task:{name}{each(" ", "    ")}{fields}") == :task(231, name, false)
+  expect meaning("task:{name}{each(" ", "    ")}{fields}") == awake(231, name)
 }
 
 test "a task is asleep if its state is just S or I" {
   fields = each(" stack:0 pid:7", "\tstack:0 pid:7", " pid:7 state:D")
   start = "task:a state:{each("", " ")}"
-  expect meaning(start + each("S", "I") + fields) == :task(7, "a", true)
-  expect meaning(start + each("R", "D", "T", "s", "i", "SI", "S+", "") + fields)
-    == :task(7, "a", false)
+  expect meaning(start + each("S", "I") + fields) == asleep(7, "a")
+  expect meaning(start + each("R", "D", "T", "s", "i", "SI", "S+", "") + fields) == awake(7, "a")
 }
 
 test "only the state that ends a task's name counts" {
-  expect meaning("task:a state:S state:D stack:0 pid:6") == :task(6, "a state:S", false)
-  expect meaning("task:a state:S pid:3 state:D pid:6") == :task(6, "a state:S pid:3", false)
-  expect meaning("task:a state:D pid:6 state:S") == :task(6, "a", false)
-  expect meaning("task:b state:D state:I stack:    0 pid:    9") == :task(9, "b state:D", true)
+  expect meaning("task:a state:S state:D stack:0 pid:6") == awake(6, "a state:S")
+  expect meaning("task:a state:S pid:3 state:D pid:6") == awake(6, "a state:S pid:3")
+  expect meaning("task:a state:D pid:6 state:S") == awake(6, "a")
+  expect meaning("task:b state:D state:I stack:    0 pid:    9") == asleep(9, "b state:D")
 }
 
 test "a task line needs a state and then its own number" {
@@ -191,7 +194,7 @@ test "bad UTF-8 or an inner carriage return makes a line mean nothing" {
 
 test "a thread's name and a prefix may have bad UTF-8, but no carriage return" {
   (line, message) = each(
-    ("task:a_b state:D pid:7", Message.task(7, "a\u{fffd}b", false)),
+    ("task:a_b state:D pid:7", awake(7, "a\u{fffd}b")),
     ("1 lock held by a_b/7:", Message.heading(7, "a\u{fffd}b", 1)),
     ("[1_2] Call trace:", Message.call_trace),
   )

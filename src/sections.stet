@@ -1,7 +1,7 @@
 // Gathers a log's lines under their task lines and lock headings, and lists those that are left.
 import ./dump { Call, Lock, ThreadId }
 import ./format { is_clean }
-import ./messages { Line, Message }
+import ./messages { Line, Message, Task }
 import ./usage
 
 // A task line or a lock heading, with what's under it. Lines are numbered from 1.
@@ -59,7 +59,7 @@ pub fn gather(lines: [Line]) -> (List<Section>, List<Unread>) {
     match line.message {
       :blank => {}
       :show => follows_show = true
-      :task(id, name, is_asleep) => {
+      :task(Task { id, name, is_asleep }) => {
         sections.push(Section { number, id, name, follows_show, body: :stack(Trace { is_asleep }) })
         (follows_show, is_open) = (false, true)
       }

@@ -1,10 +1,10 @@
 // Which lines of a log are used, and for what, in the terms of README.md. Only claims use this.
 // Positions count from 0, and each term is about the lines before `end`.
 import ./dump { Call, Lock }
-import ./messages { Line }
+import ./messages { Line, Task }
 import ./sections { Section, Unread }
 
-spec fn is_head(line: Line) -> Bool { line.message is :task(_, _, _) | :heading(_, _, _) }
+spec fn is_head(line: Line) -> Bool { line.message is :task(_) | :heading(_, _, _) }
 
 // Returns the position of the last task line or lock heading, or -1 if there's none.
 spec fn last_head(lines: [Line], end: Int) -> Int {
@@ -54,9 +54,9 @@ pub spec fn is_used(lines: [Line], at: Int) -> Bool {
   line = lines.get(at) else return false
   head = if follows_drop(lines, at) { none } else { lines.get(last_head(lines, at))?.message }
   match line.message {
-    :task(_, _, _) | :heading(_, _, _) | :show => true
-    :call_trace => head is some(:task(_, _, _)) and count_traces(lines, at) == 0
-    :call(_) => head is some(:task(_, _, _)) and count_traces(lines, at) == 1
+    :task(_) | :heading(_, _, _) | :show => true
+    :call_trace => head is some(:task(_)) and count_traces(lines, at) == 0
+    :call(_) => head is some(:task(_)) and count_traces(lines, at) == 1
     :lock(turn, _) =>
       head is some(:heading(_, _, count)) and turn == next_turn(lines, at) and turn < count
     :blank | :dropped | :other => false
@@ -87,7 +87,8 @@ spec fn is_section(section: Section, lines: [Line], end: Int) -> Bool {
   head = section.number - 1
   line = lines.get(head) else return false
   section.follows_show == follows_show(lines, head) and match section.body {
-    :stack(trace) => line.message == :task(section.id, section.name, trace.is_asleep)
+    :stack(trace) => line.message
+        == :task(Task { id: section.id, name: section.name, is_asleep: trace.is_asleep })
       and trace.calls == calls_under(lines, head, end)
     :locks(listing) => line.message == :heading(section.id, section.name, listing.count)
       and listing.locks == locks_under(lines, head, end)
