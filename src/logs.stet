@@ -1,6 +1,6 @@
 // Makes dumps of the sections of a kernel's log.
 import ./dump { Call, Dump, Lock, Thread, ThreadId }
-import ./format
+import ./parse_spec
 import ./sections { Listing, Section }
 
 // `number` is that of the dump's first task line or lock heading.
@@ -95,9 +95,9 @@ fn add_section(edit dump: Dump, section: Section) {
 fn add_locks(edit thread: Thread, listing: Listing) {
   claim thread.calls == old thread.calls and thread.is_asleep == old thread.is_asleep
   claim if has_no_locks(old thread) { has_listed_locks(thread, listing) }
-  claim if format.has_clean_names(old thread)
-      and every lock in listing.locks { format.is_clean(lock) } {
-    format.has_clean_names(thread)
+  claim if parse_spec.has_clean_names(old thread)
+      and every lock in listing.locks { parse_spec.is_clean(lock) } {
+    parse_spec.has_clean_names(thread)
   }
 
   for turn, lock in listing.locks {
@@ -126,7 +126,7 @@ fn is_in_lock_function(calls: [Call]) -> Bool {
 // The claims are stated in the terms below, which share no code with the above.
 
 pub spec fn has_clean_names(dump: Dump) -> Bool {
-  every _, thread in dump.threads { format.has_clean_names(thread) }
+  every _, thread in dump.threads { parse_spec.has_clean_names(thread) }
 }
 
 // Returns the sections of each dump.

@@ -1,7 +1,7 @@
 // Says what each line of the kernel's log would mean by itself. Whether it's used depends on the
 // lines before it.
 import ./dump { Call, Lock, ThreadId }
-import ./format { is_clean }
+import ./parse_spec { is_clean }
 import ./parse
 
 pub type Message =
@@ -38,7 +38,7 @@ pub spec fn have_clean_names(lines: [Line]) -> Bool {
 
 pub fn read_lines(contents: [u8]) -> List<Line> {
   // No line is lost, and only one with nothing after its prefix is skipped.
-  claim result.size == format.lines_of(contents).size
+  claim result.size == parse_spec.lines_of(contents).size
   claim every line in result { (line.message == :blank) == (line.text.size == 0) }
   claim have_clean_names(result)
 

@@ -1,7 +1,7 @@
 // Reads a dump's text. A line that's skipped could be the one that names a holder, so any line that
 // can't be read makes the whole dump fail.
 import ./dump { Call, Dump, Thread, ThreadId }
-import ./format
+import ./parse_spec
 import ./unseen
 
 pub table Problem | message: LogLine {
@@ -22,13 +22,13 @@ pub const byte_order_mark = "\u{feff}"
 
 pub fn read_dump(contents: [u8]) -> Dump {
   // No line is skipped, and each call and lock goes to its own thread, spelled as it was written.
-  spec lines = format.lines_of(contents)
+  spec lines = parse_spec.lines_of(contents)
   claim if succeeds {
-    format.are_all_known(lines) and format.are_as_written(result.threads, lines)
+    parse_spec.are_all_known(lines) and parse_spec.are_as_written(result.threads, lines)
   }
 
   claim if succeeds {
-    every _, thread in result.threads { format.has_clean_names(thread) }
+    every _, thread in result.threads { parse_spec.has_clean_names(thread) }
   }
 
   var threads = Map<ThreadId, Thread>(), number = 0
@@ -37,22 +37,22 @@ pub fn read_dump(contents: [u8]) -> Dump {
       and _rest.remaining().map(left => left.trim()) == lines[number..]
 
     // The threads are just what the lines so far say.
-    invariant format.are_all_known(lines[..number])
-      and format.are_as_written(threads, lines[..number])
+    invariant parse_spec.are_all_known(lines[..number])
+      and parse_spec.are_as_written(threads, lines[..number])
 
     spec before = threads
     number += 1
     add_line(edit threads, line.trim()) catch problem { fail BadLine { number, problem } }
-    proof format.one_more_line(before, threads, lines[..number - 1], lines[number - 1])
+    proof parse_spec.one_more_line(before, threads, lines[..number - 1], lines[number - 1])
   }
 
   Dump { threads }
 }
 
 fn add_line(edit threads: Map<ThreadId, Thread>, line: [u8]) {
-  claim if succeeds { format.is_step(old threads, threads, line) }
-  claim if succeeds and every _, thread in old threads { format.has_clean_names(thread) } {
-    every _, thread in threads { format.has_clean_names(thread) }
+  claim if succeeds { parse_spec.is_step(old threads, threads, line) }
+  claim if succeeds and every _, thread in old threads { parse_spec.has_clean_names(thread) } {
+    every _, thread in threads { parse_spec.has_clean_names(thread) }
   }
 
   // What follows it may be a line of its own, which would be lost in a comment or a name.
@@ -69,7 +69,7 @@ fn add_line(edit threads: Map<ThreadId, Thread>, line: [u8]) {
 }
 
 pub fn first_word(line: [u8]) -> ([u8], [u8]) {
-  claim result.0 == format.keyword_of(line) and result.1 == format.rest_of(line)
+  claim result.0 == parse_spec.keyword_of(line) and result.1 == parse_spec.rest_of(line)
 
   end = line.find_in(blank) else line.size
   (line[..end], line[end..].trim())
@@ -100,8 +100,8 @@ pub fn read_name(bytes: [u8]) -> Str {
 
 pub fn read_call(frame: Str) -> Call {
   claim if succeeds { result.function + result.offset == frame }
-  claim if succeeds and format.is_clean(frame) {
-    format.is_clean(result.function) and format.is_clean(result.offset)
+  claim if succeeds and parse_spec.is_clean(frame) {
+    parse_spec.is_clean(result.function) and parse_spec.is_clean(result.offset)
   }
 
   (function, _) = frame.cut_text("+0x")
@@ -112,7 +112,7 @@ pub fn read_call(frame: Str) -> Call {
 
 // A name with an unseen edge looks just like one that it doesn't match.
 fn check_edges(name: Str) {
-  claim succeeds == format.is_clean(name)
+  claim succeeds == parse_spec.is_clean(name)
 
   if unseen.is_at_edge_of(name) { fail Problem.unseen_edge }
 }

@@ -1,8 +1,8 @@
 // Gathers a log's lines under their task lines and lock headings, and lists those that are left.
 import ./dump { Call, Lock, ThreadId }
-import ./format { is_clean }
+import ./parse_spec { is_clean }
 import ./messages { Line, Message, Task }
-import ./usage
+import ./sections_spec
 
 // A task line or a lock heading, with what's under it. Lines are numbered from 1.
 pub data Section {
@@ -37,22 +37,22 @@ pub spec fn have_clean_names(found: [Section]) -> Bool {
 
 pub fn gather(lines: [Line]) -> (List<Section>, List<Unread>) {
   // Each line that isn't blank is either used or listed, and never both. What's used is kept.
-  claim usage.are_unread(result.1, lines, lines.size)
-  claim usage.are_sections(result.0, lines, lines.size)
+  claim sections_spec.are_unread(result.1, lines, lines.size)
+  claim sections_spec.are_sections(result.0, lines, lines.size)
   claim if messages.have_clean_names(lines) { have_clean_names(result.0) }
 
   // The harm: a thread gets a call or a lock from beyond lost lines, which may be another thread's.
-  claim usage.span_no_drop(result.0, lines, lines.size)
+  claim sections_spec.span_no_drop(result.0, lines, lines.size)
 
   // `is_open` says whether lines can still join the last section.
   var sections = List<Section>(), unread = List<Unread>(), follows_show = false, is_open = false
   for at, line in lines {
-    invariant usage.are_unread(unread, lines, at)
-    invariant usage.are_sections(sections, lines, at)
-    invariant usage.span_no_drop(sections, lines, at)
-    invariant follows_show == usage.follows_show(lines, at)
-    invariant is_open == (sections.size > 0 and not usage.follows_drop(lines, at))
-    invariant usage.is_current(sections, lines, at)
+    invariant sections_spec.are_unread(unread, lines, at)
+    invariant sections_spec.are_sections(sections, lines, at)
+    invariant sections_spec.span_no_drop(sections, lines, at)
+    invariant follows_show == sections_spec.follows_show(lines, at)
+    invariant is_open == (sections.size > 0 and not sections_spec.follows_drop(lines, at))
+    invariant sections_spec.is_current(sections, lines, at)
     invariant if messages.have_clean_names(lines) { have_clean_names(sections) }
 
     number = at + 1
@@ -70,7 +70,7 @@ pub fn gather(lines: [Line]) -> (List<Section>, List<Unread>) {
       :call_trace | :call(_) | :lock(_, _) | :dropped | :other => {
         if line.message == :dropped { is_open = false }
         is_used = is_open and sections[sections.size - 1].body.add(line.message)
-        prove is_used == usage.is_used(lines, at)
+        prove is_used == sections_spec.is_used(lines, at)
         if not is_used { unread.push(Unread { number, text: line.text.utf8_lossy() }) }
       }
     }
