@@ -1,13 +1,16 @@
 // Reads a file, which is either a dump in the program's own format or a kernel's log.
 import ./logs
 import ./messages
+import ./names_spec { is_clean_dump }
 import ./parse
 import ./report { Report }
 import ./sections
 
 // Returns a report for each dump in the file, and none if it has no threads.
 pub fn reports_in(name: Str, contents: [u8]) -> List<Report> {
-  claim if succeeds { have_clean_names(result) }
+  claim if succeeds {
+    every report in result { is_clean_dump(report.dump()) }
+  }
 
   // No line makes a log be refused.
   claim if any line in messages.read_lines(contents) {
@@ -27,7 +30,7 @@ pub fn reports_in(name: Str, contents: [u8]) -> List<Report> {
 }
 
 fn reports_in_log(name: Str, contents: [u8]) -> List<Report> {
-  claim have_clean_names(result)
+  claim every report in result { is_clean_dump(report.dump()) }
 
   // Each of its dumps is shown as it was read, with the unread lines of the whole file.
   spec gathered = sections.gather(messages.read_lines(contents))
@@ -39,8 +42,4 @@ fn reports_in_log(name: Str, contents: [u8]) -> List<Report> {
   (found, unread) = sections.gather(messages.read_lines(contents))
   shared_unread = Frozen.of(unread)
   logs.dumps_of(found).map(logged => Report("{name}:{logged.number}", logged.dump, shared_unread))
-}
-
-spec fn have_clean_names(reports: [Report]) -> Bool {
-  every report in reports { logs.has_clean_names(report.dump()) }
 }

@@ -1,6 +1,6 @@
 // Makes dumps of the sections of a kernel's log.
 import ./dump { Call, Dump, Lock, Thread, ThreadId }
-import ./parse_spec
+import ./names_spec { is_clean, is_clean_dump, is_clean_section, is_clean_thread }
 import ./sections { Listing, Section }
 
 // `number` is that of the dump's first task line or lock heading.
@@ -12,8 +12,10 @@ const waiting_words = ["mutex_lock", "mutex_slowlock", "down_read", "down_write"
 
 pub fn dumps_of(found: [Section]) -> List<Logged> {
   claim are_dumps(result, runs_of(found))
-  claim if sections.have_clean_names(found) {
-    every logged in result { has_clean_names(logged.dump) }
+
+  spec starts_clean = every section in found { is_clean_section(section) }
+  claim if starts_clean {
+    every logged in result { is_clean_dump(logged.dump) }
   }
 
   // The harm: a thread is blamed for a lock because it's waiting for it, or may be.
@@ -31,8 +33,8 @@ pub fn dumps_of(found: [Section]) -> List<Logged> {
   var dumps = List<Logged>(), listed = Set<ThreadId>()
   for at, section in found {
     invariant are_dumps(dumps, runs_of(found[..at]))
-    invariant if sections.have_clean_names(found) {
-      every logged in dumps { has_clean_names(logged.dump) }
+    invariant if starts_clean {
+      every logged in dumps { is_clean_dump(logged.dump) }
     }
 
     invariant every id: ThreadId {
@@ -79,7 +81,7 @@ fn begins_dump(section: Section, current: Dump, listed: Set<ThreadId>) -> Bool {
 // A dump's stacks all come before its locks, so a thread's is known by the time that it's needed.
 fn add_section(edit dump: Dump, section: Section) {
   claim is_added(old dump, dump, section)
-  claim if has_clean_names(old dump) and section.has_clean_names() { has_clean_names(dump) }
+  claim if is_clean_dump(old dump) and is_clean_section(section) { is_clean_dump(dump) }
 
   edit thread = dump.threads.get_or_insert(section.id, Thread { name: section.name })
   match section.body {
@@ -95,9 +97,8 @@ fn add_section(edit dump: Dump, section: Section) {
 fn add_locks(edit thread: Thread, listing: Listing) {
   claim thread.calls == old thread.calls and thread.is_asleep == old thread.is_asleep
   claim if has_no_locks(old thread) { has_listed_locks(thread, listing) }
-  claim if parse_spec.has_clean_names(old thread)
-      and every lock in listing.locks { parse_spec.is_clean(lock) } {
-    parse_spec.has_clean_names(thread)
+  claim if is_clean_thread(old thread) and every lock in listing.locks { is_clean(lock) } {
+    is_clean_thread(thread)
   }
 
   for turn, lock in listing.locks {
@@ -124,10 +125,6 @@ fn is_in_lock_function(calls: [Call]) -> Bool {
 }
 
 // The claims are stated in the terms below, which share no code with the above.
-
-pub spec fn has_clean_names(dump: Dump) -> Bool {
-  every _, thread in dump.threads { parse_spec.has_clean_names(thread) }
-}
 
 // Returns the sections of each dump.
 spec fn runs_of(found: [Section]) -> List<List<Section>> {

@@ -1,7 +1,8 @@
 // Says what each line of the kernel's log would mean by itself. Whether it's used depends on the
 // lines before it.
 import ./dump { Call, Lock, ThreadId }
-import ./parse_spec { is_clean }
+import ./names_spec { is_clean_line }
+import ./parse_spec
 import ./parse
 
 pub type Message =
@@ -24,23 +25,11 @@ pub data Line { text: [u8], message: Message }
 const digits = ascii_set("0123456789")
 const hex_digits = ascii_set("0123456789abcdefABCDEF")
 
-spec fn Message.has_clean_names(self) -> Bool {
-  match self {
-    :call(call) => is_clean(call.function) and is_clean(call.offset)
-    :lock(_, lock) => is_clean(lock)
-    else => true
-  }
-}
-
-pub spec fn have_clean_names(lines: [Line]) -> Bool {
-  every line in lines { line.message.has_clean_names() }
-}
-
 pub fn read_lines(contents: [u8]) -> List<Line> {
   // No line is lost, and only one with nothing after its prefix is skipped.
   claim result.size == parse_spec.lines_of(contents).size
   claim every line in result { (line.message == :blank) == (line.text.size == 0) }
-  claim have_clean_names(result)
+  claim every line in result { is_clean_line(line) }
 
   (contents.strip_prefix(parse.byte_order_mark) else contents).split('\n')
     .map(line => read_line(line))
@@ -48,7 +37,7 @@ pub fn read_lines(contents: [u8]) -> List<Line> {
 
 fn read_line(line: [u8]) -> Line {
   claim (result.message == :blank) == (result.text.size == 0)
-  claim result.message.has_clean_names()
+  claim is_clean_line(result)
 
   text = without_prefix(line).trim()
   if text.is_empty() { return Line { text, message: :blank } }

@@ -1,6 +1,7 @@
 // Reads a dump's text. A line that's skipped could be the one that names a holder, so any line that
 // can't be read makes the whole dump fail.
 import ./dump { Call, Dump, Thread, ThreadId }
+import ./names_spec { is_clean, is_clean_call, is_clean_dump, is_clean_thread }
 import ./parse_spec
 import ./unseen
 
@@ -27,9 +28,7 @@ pub fn read_dump(contents: [u8]) -> Dump {
     parse_spec.are_all_known(lines) and parse_spec.are_as_written(result.threads, lines)
   }
 
-  claim if succeeds {
-    every _, thread in result.threads { parse_spec.has_clean_names(thread) }
-  }
+  claim if succeeds { is_clean_dump(result) }
 
   var threads = Map<ThreadId, Thread>(), number = 0
   for line in (contents.strip_prefix(byte_order_mark) else contents).split('\n') {
@@ -51,8 +50,8 @@ pub fn read_dump(contents: [u8]) -> Dump {
 
 fn add_line(edit threads: Map<ThreadId, Thread>, line: [u8]) {
   claim if succeeds { parse_spec.is_step(old threads, threads, line) }
-  claim if succeeds and every _, thread in old threads { parse_spec.has_clean_names(thread) } {
-    every _, thread in threads { parse_spec.has_clean_names(thread) }
+  claim if succeeds and every _, thread in old threads { is_clean_thread(thread) } {
+    every _, thread in threads { is_clean_thread(thread) }
   }
 
   // What follows it may be a line of its own, which would be lost in a comment or a name.
@@ -100,9 +99,7 @@ pub fn read_name(bytes: [u8]) -> Str {
 
 pub fn read_call(frame: Str) -> Call {
   claim if succeeds { result.function + result.offset == frame }
-  claim if succeeds and parse_spec.is_clean(frame) {
-    parse_spec.is_clean(result.function) and parse_spec.is_clean(result.offset)
-  }
+  claim if succeeds and is_clean(frame) { is_clean_call(result) }
 
   (function, _) = frame.cut_text("+0x")
   if function.is_empty() { fail Problem.missing_name }
@@ -112,7 +109,7 @@ pub fn read_call(frame: Str) -> Call {
 
 // A name with an unseen edge looks just like one that it doesn't match.
 fn check_edges(name: Str) {
-  claim succeeds == parse_spec.is_clean(name)
+  claim succeeds == is_clean(name)
 
   if unseen.is_at_edge_of(name) { fail Problem.unseen_edge }
 }

@@ -1,6 +1,5 @@
 // What the lines of a dump say, in the terms of README.md. Only the parser's claims use this, and
 // it shares no code with the parser.
-import unicode
 import ./dump { Call, Lock, Thread, ThreadId }
 
 pub spec fn lines_of(contents: [u8]) -> List<List<u8>> {
@@ -74,21 +73,6 @@ pub spec fn are_all_known(lines: [List<u8>]) -> Bool {
           and (keyword == "at" or keyword == "holds" or keyword == "wants")))
   }
 }
-
-// No lock, function or offset begins or ends with an unseen character.
-pub spec fn has_clean_names(thread: Thread) -> Bool {
-  (every call in thread.calls { is_clean(call.function) and is_clean(call.offset) })
-    and (every lock in thread.holds { is_clean(lock) })
-    and (every lock in thread.wants { is_clean(lock) })
-    and if thread.unsure is some(lock) { is_clean(lock) }
-}
-
-pub spec fn is_clean(name: Str) -> Bool {
-  chars = name.char_list()
-  chars.size == 0 or (is_visible(chars[0]) and is_visible(chars[chars.size - 1]))
-}
-
-spec fn is_visible(c: Char) -> Bool { not c.is_space() and not unicode.is_default_ignorable(c) }
 
 // What one line does to the threads that were read before it.
 pub spec fn is_step(

@@ -1,7 +1,7 @@
 // Gathers a log's lines under their task lines and lock headings, and lists those that are left.
 import ./dump { Call, Lock, ThreadId }
-import ./parse_spec { is_clean }
 import ./messages { Line, Message, Task }
+import ./names_spec { is_clean_line, is_clean_section }
 import ./sections_spec
 
 // A task line or a lock heading, with what's under it. Lines are numbered from 1.
@@ -24,22 +24,15 @@ pub data Listing { count: Int, locks: List<Lock> = [] } where locks.size <= coun
 
 pub data Unread { number: Int, text: Text }
 
-pub spec fn Section.has_clean_names(self) -> Bool {
-  match @body {
-    :stack(trace) => every call in trace.calls { is_clean(call.function) and is_clean(call.offset) }
-    :locks(listing) => every lock in listing.locks { is_clean(lock) }
-  }
-}
-
-pub spec fn have_clean_names(found: [Section]) -> Bool {
-  every section in found { section.has_clean_names() }
-}
-
 pub fn gather(lines: [Line]) -> (List<Section>, List<Unread>) {
   // Each line that isn't blank is either used or listed, and never both. What's used is kept.
   claim sections_spec.are_unread(result.1, lines, lines.size)
   claim sections_spec.are_sections(result.0, lines, lines.size)
-  claim if messages.have_clean_names(lines) { have_clean_names(result.0) }
+
+  spec starts_clean = every line in lines { is_clean_line(line) }
+  claim if starts_clean {
+    every section in result.0 { is_clean_section(section) }
+  }
 
   // The harm: a thread gets a call or a lock from beyond lost lines, which may be another thread's.
   claim sections_spec.span_no_drop(result.0, lines, lines.size)
@@ -53,7 +46,9 @@ pub fn gather(lines: [Line]) -> (List<Section>, List<Unread>) {
     invariant follows_show == sections_spec.follows_show(lines, at)
     invariant is_open == (sections.size > 0 and not sections_spec.follows_drop(lines, at))
     invariant sections_spec.is_current(sections, lines, at)
-    invariant if messages.have_clean_names(lines) { have_clean_names(sections) }
+    invariant if starts_clean {
+      every section in sections { is_clean_section(section) }
+    }
 
     number = at + 1
     match line.message {
