@@ -2,8 +2,7 @@
 // lines before it.
 import ./dump { Call, Lock, ThreadId }
 import ./names_spec { is_clean_line }
-import ./parse_spec
-import ./parse
+import ./reading
 
 pub type Message =
   | blank
@@ -27,12 +26,11 @@ const hex_digits = ascii_set("0123456789abcdefABCDEF")
 
 pub fn read_lines(contents: [u8]) -> List<Line> {
   // No line is lost, and only one with nothing after its prefix is skipped.
-  claim result.size == parse_spec.lines_of(contents).size
+  claim result.size == reading.lines_of(contents).size
   claim every line in result { (line.message == :blank) == (line.text.size == 0) }
   claim every line in result { is_clean_line(line) }
 
-  (contents.strip_prefix(parse.byte_order_mark) else contents).split('\n')
-    .map(line => read_line(line))
+  reading.without_byte_order_mark(contents).split('\n').map(line => read_line(line))
 }
 
 fn read_line(line: [u8]) -> Line {
@@ -83,8 +81,8 @@ fn read_task(text: [u8]) -> Message? {
   fields = rest[name.size..]
   if fields.utf8() is none { return none }
   padded = try fields.cut_bytes(" pid:").1
-  id = try read_id(parse.first_word(padded.trim_start()).0)
-  (state, _) = parse.first_word((try fields.strip_prefix(" state:")).trim_start())
+  id = try read_id(reading.first_word(padded.trim_start()).0)
+  (state, _) = reading.first_word((try fields.strip_prefix(" state:")).trim_start())
   :task(Task { id, name: name.trim().utf8_lossy(), is_asleep: state == "S" or state == "I" })
 }
 
@@ -108,7 +106,7 @@ fn read_lock(text: [u8]) -> Message? {
 
   // Lockdep can print one lock as `A#54` for one thread and as `A#41/1` for another.
   spelling = concat([without_number(without_number(class, '/'), '#'), "@", address])
-  lock = parse.read_name(spelling) catch _ { return none }
+  lock = reading.read_name(spelling) catch _ { return none }
   :lock(try number.parse_digits(10), lock)
 }
 
@@ -120,11 +118,11 @@ fn without_number(class: [u8], sign: u8) -> [u8] {
 
 // Reads `FUNCTION+0xHEX/0xHEX …`, which is split just as it would be after `at`.
 fn read_call(text: [u8]) -> Message? {
-  offset = try parse.first_word(text).0.cut_last_bytes("+0x").1
+  offset = try reading.first_word(text).0.cut_last_bytes("+0x").1
   (position, some(size)) = offset.cut_bytes("/0x") else return none
   if not is_run_of(position, hex_digits) or not is_run_of(size, hex_digits) { return none }
 
-  call = parse.read_call(parse.read_name(text)) catch _ { return none }
+  call = reading.read_call(reading.read_name(text)) catch _ { return none }
   :call(call)
 }
 

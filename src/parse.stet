@@ -1,9 +1,9 @@
-// Reads a dump's text. A line that's skipped could be the one that names a holder, so any line that
-// can't be read makes the whole dump fail.
-import ./dump { Call, Dump, Thread, ThreadId }
-import ./names_spec { is_clean, is_clean_call, is_clean_dump, is_clean_thread }
+// Reads a dump in the program's own format. A line that's skipped could be the one that names a
+// holder, so any line that can't be read makes the whole dump fail.
+import ./dump { Dump, Thread, ThreadId }
+import ./names_spec { is_clean_dump, is_clean_thread }
 import ./parse_spec
-import ./unseen
+import ./reading { BadName, first_word, read_call, read_name }
 
 pub table Problem | message: LogLine {
   unknown_keyword | "expected a line that starts with thread, at, holds, wants or #"
@@ -18,12 +18,15 @@ pub table Problem | message: LogLine {
 
 pub data BadLine { number: Int, problem: Problem }
 
-const blank = ascii_set(" \t")
-pub const byte_order_mark = "\u{feff}"
+table problem_with(name: BadName) -> Problem {
+  :missing     => :missing_name
+  :not_utf8    => :not_utf8
+  :unseen_edge => :unseen_edge
+}
 
 pub fn read_dump(contents: [u8]) -> Dump {
   // No line is skipped, and each call and lock goes to its own thread, spelled as it was written.
-  spec lines = parse_spec.lines_of(contents)
+  spec lines = reading.lines_of(contents)
   claim if succeeds {
     parse_spec.are_all_known(lines) and parse_spec.are_as_written(result.threads, lines)
   }
@@ -31,7 +34,7 @@ pub fn read_dump(contents: [u8]) -> Dump {
   claim if succeeds { is_clean_dump(result) }
 
   var threads = Map<ThreadId, Thread>(), number = 0
-  for line in (contents.strip_prefix(byte_order_mark) else contents).split('\n') {
+  for line in reading.without_byte_order_mark(contents).split('\n') {
     invariant 0 <= number <= lines.size
       and _rest.remaining().map(left => left.trim()) == lines[number..]
 
@@ -41,7 +44,15 @@ pub fn read_dump(contents: [u8]) -> Dump {
 
     spec before = threads
     number += 1
-    add_line(edit threads, line.trim()) catch problem { fail BadLine { number, problem } }
+    add_line(edit threads, line.trim()) catch e {
+      problem = match e {
+        Problem(given) => given
+        BadName(name) => problem_with(name)
+      }
+
+      fail BadLine { number, problem }
+    }
+
     proof parse_spec.one_more_line(before, threads, lines[..number - 1], lines[number - 1])
   }
 
@@ -67,13 +78,6 @@ fn add_line(edit threads: Map<ThreadId, Thread>, line: [u8]) {
   }
 }
 
-pub fn first_word(line: [u8]) -> ([u8], [u8]) {
-  claim result.0 == parse_spec.keyword_of(line) and result.1 == parse_spec.rest_of(line)
-
-  end = line.find_in(blank) else line.size
-  (line[..end], line[end..].trim())
-}
-
 fn start_thread(edit threads: Map<ThreadId, Thread>, heading: [u8]) {
   (digits, name) = first_word(heading)
   number = digits.parse_digits(10) else fail Problem.bad_id
@@ -87,29 +91,4 @@ fn start_thread(edit threads: Map<ThreadId, Thread>, heading: [u8]) {
 fn latest(edit threads: Map<ThreadId, Thread>) -> edit Thread fails Problem {
   if threads.is_empty() { fail Problem.outside_thread }
   threads.value_at(threads.size - 1)
-}
-
-// Bad bytes aren't replaced here, since that could give two different locks the same name.
-pub fn read_name(bytes: [u8]) -> Str {
-  if bytes.is_empty() { fail Problem.missing_name }
-  name = bytes.utf8() else fail Problem.not_utf8
-  check_edges(name)
-  name
-}
-
-pub fn read_call(frame: Str) -> Call {
-  claim if succeeds { result.function + result.offset == frame }
-  claim if succeeds and is_clean(frame) { is_clean_call(result) }
-
-  (function, _) = frame.cut_text("+0x")
-  if function.is_empty() { fail Problem.missing_name }
-  check_edges(function)  // The offset starts with a plus, and ends where the frame does.
-  Call { function, offset: frame[function.size..] }
-}
-
-// A name with an unseen edge looks just like one that it doesn't match.
-fn check_edges(name: Str) {
-  claim succeeds == is_clean(name)
-
-  if unseen.is_at_edge_of(name) { fail Problem.unseen_edge }
 }

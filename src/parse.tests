@@ -1,4 +1,5 @@
 import unicode
+import ./dump { Call }
 
 test "a dump has threads, with their calls and locks" {
   text = """

@@ -1,21 +1,12 @@
 // What the lines of a dump say, in the terms of README.md. Only the parser's claims use this, and
 // it shares no code with the parser.
 import ./dump { Call, Lock, Thread, ThreadId }
-
-pub spec fn lines_of(contents: [u8]) -> List<List<u8>> {
-  (contents.strip_prefix([0xef, 0xbb, 0xbf]) else contents).parts('\n').map(line => line.trim())
-}
-
-pub spec fn keyword_of(line: [u8]) -> [u8] {
-  line[..line.find_where(byte => byte == ' ' or byte == '\t') else line.size]
-}
-
-pub spec fn rest_of(line: [u8]) -> [u8] { line[keyword_of(line).size..].trim() }
+import ./reading { first_word_of, rest_of }
 
 pub spec fn is_ignored(line: [u8]) -> Bool { line.size == 0 or line[0] == '#' }
 
 pub spec fn count_threads(lines: [List<u8>]) -> Int {
-  lines.count(line => keyword_of(line) == "thread")
+  lines.count(line => first_word_of(line) == "thread")
 }
 
 // Returns what follows the keyword on each line that has it, for the thread at this position.
@@ -24,7 +15,7 @@ pub spec fn listed(lines: [List<u8>], position: Int, keyword: [u8]) -> List<List
 
   last = lines.last() else return []
   before = listed(lines[..lines.size - 1], position, keyword)
-  if count_threads(lines) == position + 1 and keyword_of(last) == keyword {
+  if count_threads(lines) == position + 1 and first_word_of(last) == keyword {
     before + [rest_of(last)]
   } else {
     before
@@ -48,7 +39,7 @@ pub spec fn is_as_written(id: ThreadId, thread: Thread, lines: [List<u8>], at: I
 }
 
 spec fn has_number(id: ThreadId, headings: [List<u8>]) -> Bool {
-  headings.size == 1 and keyword_of(headings[0]).parse_digits(10) == id
+  headings.size == 1 and first_word_of(headings[0]).parse_digits(10) == id
 }
 
 spec fn are_calls(calls: [Call], frames: [List<u8>]) -> Bool {
@@ -65,7 +56,7 @@ spec fn are_locks(locks: Set<Lock>, names: [List<u8>]) -> Bool {
 // Each line is blank, a comment or a part of some thread.
 pub spec fn are_all_known(lines: [List<u8>]) -> Bool {
   every at, line in lines {
-    keyword = keyword_of(line)
+    keyword = first_word_of(line)
     not line.has('\r')
       and (is_ignored(line)
         or keyword == "thread"
@@ -82,7 +73,7 @@ pub spec fn is_step(
 ) -> Bool {
   if line.has('\r') { return false }
   if is_ignored(line) { return identical(after, before) }
-  if keyword_of(line) == "thread" {
+  if first_word_of(line) == "thread" {
     after.size == before.size + 1
       and agree_up_to(before, after, before.size)
       and is_new(after.key_at(before.size), after.value_at(before.size), line)
@@ -112,7 +103,7 @@ spec fn is_new(id: ThreadId, thread: Thread, line: [u8]) -> Bool {
 }
 
 spec fn is_extended(before: Thread, after: Thread, line: [u8]) -> Bool {
-  keyword = keyword_of(line)
+  keyword = first_word_of(line)
   (keyword == "at" or keyword == "holds" or keyword == "wants")
     and after.unsure == before.unsure
     and after.is_asleep == before.is_asleep
