@@ -47,6 +47,11 @@ pub fn App.new(take freeze: Freeze) -> App {
 
 pub fn App.report(self) -> read Report { @freeze.reports[@dump_at] }
 
+// Returns how many of this dump's threads are being left out as idle, under any filter.
+pub fn App.idle_left_out(self) -> Size {
+  if @filter.shows_idle { 0 } else { @report().idle.size }
+}
+
 // Returns how many pages have been opened since the list.
 pub fn App.depth(self) -> Size { @trail.size }
 

@@ -4,15 +4,9 @@ import extra/tui { Run, Style }
 import ./app { App }
 import ./filter { Filter }
 import ./freeze { Freeze }
+import ./heading
 import ./pages { Sheet }
-import ./rows { Page, Row, Tone }
-
-table Tab | key: Char | title: Str | page: Page {
-  causes  | '1'       | "Causes"   | :causes
-  threads | '2'       | "Threads"  | :threads
-  groups  | '3'       | "Groups"   | :groups
-  unread  | '4'       | "Unread"   | :unread
-}
+import ./rows { Row, Tone }
 
 const muted = Style { dim: true }
 const label_width = 9
@@ -29,8 +23,8 @@ table style_of(tone: Tone) -> Style {
 
 // This runs again after every key, so change the state only inside a handler.
 pub fn show(edit app: App) {
-  heading(app)
-  tabs(edit app)
+  heading.show(app)
+  tab_keys(edit app)
   body(edit app)
   if app.is_typing { return filter_input(edit app) }
 
@@ -42,81 +36,10 @@ pub fn show(edit app: App) {
   ui.key_help()
 }
 
-fn heading(app: App) {
-  threads = app.report().ranks.size.with_noun("thread", "threads")
-  groups = app.report().groups.size.with_noun("group", "groups")
-  ui.row(gap: 2, () => {
-    if app.freeze.has_several_dumps() {
-      ui.label("Dump {app.dump_at + 1} of {app.freeze.reports.size}")
-    }
-
-    ui.label(app.report().name, style: Style { bold: true }, width: :fill)
-    ui.label("{threads} in {groups}")
-  })
-}
-
-fn tabs(edit app: App) {
-  shown = Tab.all.filter(tab => tab != :unread or app.freeze.has_log())
-  left_out = if app.filter.shows_idle { 0 } else { app.report().idle.size }
-  ui.with_size(height: :auto, (width, _) => {
-    // The fourth tab can leave too little room to name both filters, and the count of idle threads
-    // takes the rest.
-    room = width - shown.sum(tab => tab_title(app, tab).size + 1)
-    is_crowded = left_out > 0
-      or (shown.has(:unread) and app.filter.motion is not none and summary_width(app.filter) > room)
-    ui.row(gap: 1, () => {
-      for tab in shown {
-        is_current = app.list() == tab.page
-        ui.label(
-          tab_title(app, tab),
-          style: if is_current { Style { color: :cyan, bold: true } } else { muted },
-        )
-        if ui.is_pressed(:char(tab.key)) { app.show_list(tab.page) }
-      }
-
-      if left_out > 0 {
-        ui.label(
-          "{left_out} idle left out",
-          style: Style { color: :cyan },
-          align: :right,
-          width: :fill,
-        )
-      }
-
-      if app.filter.is_on() and not is_crowded { filter_summary(app.filter) }
-    })
-
-    if app.filter.is_on() and is_crowded { ui.row(gap: 1, () => filter_summary(app.filter)) }
-  })
-}
-
-fn tab_title(app: App, tab: Tab) -> Text {
-  count = if tab == :unread { " ({app.report().unread_lines().size})" } else { "" }
-  words = "{tab.key} {tab.title}{count}"
-  if app.list() == tab.page { "[{words}]" } else { " {words} " }
-}
-
-// If there's no room for it all, the function's name is what's cut short.
-fn filter_summary(filter: Filter) {
-  style = Style { color: :cyan }
-  (threads, motion) = summary_words(filter)
-  ui.label(threads, style: style, align: :right, width: :fill)
-  if motion is some(words) { ui.label(words, style: style) }
-}
-
-fn summary_words(filter: Filter) -> (Text, Text?) {
-  threads = if filter.has_function() {
-    "only threads in {filter.trimmed()}"
-  } else {
-    "only threads"
+fn tab_keys(edit app: App) {
+  for tab in heading.tabs_for(app.freeze) {
+    if ui.is_pressed(:char(tab.key)) { app.show_list(tab.page) }
   }
-
-  (threads, filter.motion.map(wanted => "that {wanted.phrase}"))
-}
-
-fn summary_width(filter: Filter) -> Int {
-  (threads, motion) = summary_words(filter)
-  tui.display_width(if motion is some(words) { "{threads} {words}" } else { threads })
 }
 
 fn navigation_keys(edit app: App) {
