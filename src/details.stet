@@ -213,24 +213,31 @@ fn dump_rows(reports: [Report], at: Size, id: ThreadId) -> List<Row> {
 
 // The holders come first, then the waiters, and then the threads that are unsure of it.
 pub spec fn is_lock_page(shown: [Row], dump: Dump, lock: Lock) -> Bool {
-  any end in 1..=shown.size {
-    has_holders_and_waiters(shown[..end], dump, lock) and has_unsure(shown[end..], dump, lock)
+  any waiters_at in 0..=shown.size {
+    any unsure_at in waiters_at..=shown.size {
+      are_holders(shown[..waiters_at], dump, lock)
+        and are_waiters(shown[waiters_at..unsure_at], dump, lock)
+        and are_unsure(shown[unsure_at..], dump, lock)
+    }
   }
 }
 
-spec fn has_holders_and_waiters(shown: [Row], dump: Dump, lock: Lock) -> Bool {
-  any end in 1..=shown.size {
-    (every id: ThreadId { has_link(shown[..end], :thread(id)) == dump.holds(id, lock) })
-      and (every id: ThreadId { has_link(shown[end..], :thread(id)) == dump.wants(id, lock) })
-      and shown[0].label == "held by"
-      and (end == shown.size or shown[end].label == "wanted by")
-      and (shown[0].tone == :unknown) == every id: ThreadId { not dump.holds(id, lock) }
-  }
+// This part is never empty, since it says so if the holder is unknown.
+spec fn are_holders(part: [Row], dump: Dump, lock: Lock) -> Bool {
+  (every id: ThreadId { has_link(part, :thread(id)) == dump.holds(id, lock) })
+    and part.size > 0
+    and part[0].label == "held by"
+    and (part[0].tone == :unknown) == every id: ThreadId { not dump.holds(id, lock) }
 }
 
-spec fn has_unsure(shown: [Row], dump: Dump, lock: Lock) -> Bool {
-  (every id: ThreadId { has_link(shown, :thread(id)) == dump.is_unsure(id, lock) })
-    and (shown.size == 0 or shown[0].label == "unsure")
+spec fn are_waiters(part: [Row], dump: Dump, lock: Lock) -> Bool {
+  (every id: ThreadId { has_link(part, :thread(id)) == dump.wants(id, lock) })
+    and (part.size == 0 or part[0].label == "wanted by")
+}
+
+spec fn are_unsure(part: [Row], dump: Dump, lock: Lock) -> Bool {
+  (every id: ThreadId { has_link(part, :thread(id)) == dump.is_unsure(id, lock) })
+    and (part.size == 0 or part[0].label == "unsure")
 }
 
 pub fn lock_page(report: Report, lock: Lock) -> List<Row> {
@@ -244,13 +251,15 @@ pub fn lock_page(report: Report, lock: Lock) -> List<Row> {
   held_by = section("held by", holders)
   wanted_by = section("wanted by", thread_rows(report, report.locks.waiters_for(lock)))
   unsure = section("unsure", thread_rows(report, report.locks.unsure_of(lock)))
-  prove (held_by + wanted_by)[..held_by.size] == held_by
-  prove (held_by + wanted_by)[held_by.size..] == wanted_by
-  known = held_by + wanted_by
-  prove has_holders_and_waiters(known, report.dump(), lock)
-  prove (known + unsure)[..known.size] == known
-  prove (known + unsure)[known.size..] == unsure
-  known + unsure
+
+  // This tells the prover where to cut the page into its parts.
+  spec page = held_by + wanted_by + unsure
+  spec unsure_at = held_by.size + wanted_by.size
+  prove page[..held_by.size] == held_by
+    and page[held_by.size..unsure_at] == wanted_by
+    and page[unsure_at..] == unsure
+
+  held_by + wanted_by + unsure
 }
 
 // It opens every thread that has the stack, and no other.
