@@ -34,7 +34,8 @@ spec fn has_call(thread: Thread, part: [u8]) -> Bool {
   any call in thread.calls { unicode.fold_simple(call.function).bytes.contains(part) }
 }
 
-pub fn Filter.select(self, freeze: Freeze, report: Report) -> Set<ThreadId> {
+// Returns the threads that match, which the list of causes is about.
+pub fn Filter.select_including_idle(self, freeze: Freeze, report: Report) -> Set<ThreadId> {
   claim every id: ThreadId { result.has(id) == @keeps(freeze, report, id) }
 
   // The harm: rows are missing, and the screen doesn't say that a filter is on.
@@ -59,14 +60,15 @@ pub fn Filter.select(self, freeze: Freeze, report: Report) -> Set<ThreadId> {
   chosen
 }
 
-// Returns the threads that the lists of threads and of groups are about.
-pub fn Filter.select_listed(self, freeze: Freeze, report: Report) -> Set<ThreadId> {
+// Also leaves out the idle threads, unless they've been brought back. The lists of threads and of
+// groups are about these.
+pub fn Filter.select_except_hidden_idle(self, freeze: Freeze, report: Report) -> Set<ThreadId> {
   claim every id: ThreadId {
     result.has(id)
       == (@keeps(freeze, report, id) and (@shows_idle or not report.dump().is_idle(id)))
   }
 
-  var chosen = @select(freeze, report)
+  var chosen = @select_including_idle(freeze, report)
   if not @shows_idle { chosen.retain(id => not report.idle.has(id)) }
   chosen
 }

@@ -4,7 +4,7 @@ import ./shorthand { loaded }
 
 fn threads_kept(function: Str, dump: Str) -> List<ThreadId> {
   freeze = loaded([dump])
-  Filter { function }.select(freeze, freeze.reports[0]).keys()
+  Filter { function }.select_including_idle(freeze, freeze.reports[0]).keys()
 }
 
 test "no character that can't be seen changes a filter, at either end or by itself" {

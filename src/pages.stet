@@ -1,10 +1,10 @@
 // What each page says about a dump. How that looks on a terminal is left to the view.
-import ./chains
 import ./details
-import ./dump { Chain, Dump, Lock, Stack, ThreadId }
+import ./dump { Lock, Stack, ThreadId }
 import ./filter { Filter }
 import ./freeze { Freeze }
 import ./lists
+import ./pages_spec { is_detail, is_list }
 import ./report { Report }
 import ./rows { Page, Row }
 import ./waits
@@ -15,56 +15,6 @@ pub data Sheet { title: Text, rows: List<Row>, if_empty: Text = no_match }
 const no_match = "Nothing here matches the filter."
 const all_idle = "Every thread in this dump is idle."
 
-// A filter decides which rows a list has, and nothing about their counts.
-spec fn is_list(shown: [Row], report: Report, page: Page, chosen: Set<ThreadId>) -> Bool {
-  match page {
-    :causes => lists.are_causes(
-      shown,
-      report.findings.filter(finding => chains.is_end(report.dump(), finding.cause, chosen.keys())),
-    )
-    :threads => lists.are_ranks(shown, report.ranks.filter(rank => chosen.has(rank.id)))
-    :groups => lists.are_groups(shown, report.groups, chosen)
-    :unread => lists.are_unread(shown, report.unread_lines())
-    else => true
-  }
-}
-
-// The other pages don't depend on the filter. They're empty if what they're about isn't in the
-// dump.
-spec fn is_detail(shown: [Row], report: Report, page: Page) -> Bool {
-  dump = report.dump()
-  match page {
-    :causes | :threads | :groups | :unread => true
-    :thread(id) => if dump.threads.has(id) {
-      details.is_thread_page(shown, report, id)
-    } else {
-      shown.size == 0
-    }
-    :lock(lock) => if any id: ThreadId {
-      dump.holds(id, lock) or dump.wants(id, lock) or dump.is_unsure(id, lock)
-    } {
-      details.is_lock_page(shown, dump, lock)
-    } else {
-      shown.size == 0
-    }
-    :group(stack) => details.is_group_page(shown, dump, stack)
-    :deadlock(id) => if dump.is_on_closed_loop(id) {
-      is_loop(shown, dump, id)
-    } else {
-      shown.size == 0
-    }
-  }
-}
-
-spec fn is_loop(shown: [Row], dump: Dump, id: ThreadId) -> Bool {
-  any chain: Chain {
-    dump.is_closed_loop(chain.ids)
-      and chain.ids[0] == id
-      and shown.size == chain.ids.size
-      and every at, member in chain.ids { shown[at].is_thread(member) }
-  }
-}
-
 // The filter applies only to the lists, so it can't hide a step of a chain.
 pub fn sheet_for(freeze: Freeze, dump_at: Size, page: Page, filter: Filter) -> Sheet {
   require dump_at < freeze.reports.size
@@ -73,27 +23,9 @@ pub fn sheet_for(freeze: Freeze, dump_at: Size, page: Page, filter: Filter) -> S
 
   // Only two lists leave out the idle threads, and only until they're brought back.
   claim if page is :threads | :groups and not filter.shows_idle {
-    is_list(result.rows, shown, page, filter.select_listed(freeze, shown))
+    is_list(result.rows, shown, page, filter.select_except_hidden_idle(freeze, shown))
   } else {
-    is_list(result.rows, shown, page, filter.select(freeze, shown))
-  }
-
-  // The harm: a thread that isn't idle in this dump goes missing along with those that are.
-  claim if not filter.is_on() {
-    every id, thread in shown.dump().threads {
-      if not shown.dump().is_idle(id) {
-        (if page == :threads { rows.has_link(result.rows, :thread(id)) })
-          and if page == :groups { rows.has_link(result.rows, :group(thread.stack())) }
-      }
-    }
-  }
-
-  // The harm: she can't find a waiter or its holder on the lists, though the filter matches it.
-  claim every id, thread in shown.dump().threads {
-    if filter.keeps(freeze, shown, id) and shown.dump().is_in_a_wait(id) {
-      (if page == :threads { rows.has_link(result.rows, :thread(id)) })
-        and if page == :groups { rows.has_link(result.rows, :group(thread.stack())) }
-    }
+    is_list(result.rows, shown, page, filter.select_including_idle(freeze, shown))
   }
 
   // A thread's history is the same in every dump that has it, and under any filter.
@@ -101,26 +33,25 @@ pub fn sheet_for(freeze: Freeze, dump_at: Size, page: Page, filter: Filter) -> S
     result.rows.ends_with(details.history(freeze, id))
   }
 
-  // The harm: she's told of a deadlock that isn't there, or the first screen leaves one out.
-  claim if page == :causes or page is :thread(_) {
-    every row in result.rows {
-      if row.tone == :deadlock { shown.dump().is_closed_loop(row.threads) }
-    }
+  // The harm: a thread that isn't idle, or a waiter or its holder, goes missing from the lists.
+  claim if not filter.is_on() {
+    pages_spec.lists_all_but_idle(result.rows, shown.dump(), page)
   }
 
-  claim if page == :causes and not filter.is_on() {
-    lists.are_causes(result.rows, shown.findings) and every id: ThreadId {
-      if shown.dump().is_on_closed_loop(id) {
-        any row in result.rows { row.tone == :deadlock and row.threads.has(id) }
-      }
-    }
+  claim pages_spec.lists_every_wait(result.rows, freeze, shown, page, filter)
+
+  // The harm: she's told of a deadlock that isn't there, or the first screen leaves one out.
+  claim if page is :causes | :thread(_) {
+    pages_spec.has_no_false_deadlock(result.rows, shown.dump())
   }
+
+  claim if page == :causes and not filter.is_on() { pages_spec.has_every_cause(result.rows, shown) }
 
   report = freeze.reports[dump_at]
   match page {
     :causes => Sheet {
       title: "Where the waits end, by threads held up",
-      rows: lists.cause_list(report, filter.select(freeze, report)),
+      rows: lists.cause_list(report, filter.select_including_idle(freeze, report)),
       if_empty: if filter.is_on() {
         no_match
       } else {
@@ -129,12 +60,12 @@ pub fn sheet_for(freeze: Freeze, dump_at: Size, page: Page, filter: Filter) -> S
     }
     :threads => Sheet {
       title: "Threads, by how many wait behind them",
-      rows: lists.thread_list(report, filter.select_listed(freeze, report)),
+      rows: lists.thread_list(report, filter.select_except_hidden_idle(freeze, report)),
       if_empty: if filter.is_on() { no_match } else { all_idle },
     }
     :groups => Sheet {
       title: "Groups with the same stack, by size",
-      rows: lists.group_list(report, filter.select_listed(freeze, report)),
+      rows: lists.group_list(report, filter.select_except_hidden_idle(freeze, report)),
       if_empty: if filter.is_on() { no_match } else { all_idle },
     }
     :unread => Sheet {

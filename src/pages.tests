@@ -2,7 +2,7 @@
 import ./shorthand { loaded, parsed }
 import ./worlds { World, freeze_of }
 
-fn expect_thread_pages_of_model(dump: Dump) {
+fn expect_thread_pages_of_model(dump: dump.Dump) {
   pairs = worlds.all_waits(dump)
   freeze = freeze_of([dump])
   for id, thread in dump.threads {
