@@ -251,15 +251,27 @@ pub fn lock_page(report: Report, lock: Lock) -> List<Row> {
   held_by = section("held by", holders)
   wanted_by = section("wanted by", thread_rows(report, report.locks.waiters_for(lock)))
   unsure = section("unsure", thread_rows(report, report.locks.unsure_of(lock)))
-
-  // This tells the prover where to cut the page into its parts.
-  spec page = held_by + wanted_by + unsure
-  spec unsure_at = held_by.size + wanted_by.size
-  prove page[..held_by.size] == held_by
-    and page[held_by.size..unsure_at] == wanted_by
-    and page[unsure_at..] == unsure
-
+  proof parts_make_lock_page(held_by, wanted_by, unsure, report.dump(), lock)
   held_by + wanted_by + unsure
+}
+
+proof fn parts_make_lock_page(
+  holders: [Row],
+  waiters: [Row],
+  unsure: [Row],
+  dump: Dump,
+  lock: Lock,
+) {
+  require are_holders(holders, dump, lock), are_waiters(waiters, dump, lock)
+  require are_unsure(unsure, dump, lock)
+  claim is_lock_page(holders + waiters + unsure, dump, lock)
+
+  // This tells the prover where to cut the page.
+  page = holders + waiters + unsure
+  unsure_at = holders.size + waiters.size
+  prove page[..holders.size] == holders
+    and page[holders.size..unsure_at] == waiters
+    and page[unsure_at..] == unsure
 }
 
 // It opens every thread that has the stack, and no other.
