@@ -6,7 +6,8 @@ None.
 ## Rules that must always hold
 1. I'm told of a deadlock only when the recorded waits form a closed loop, and every thread that's
    on such a loop is shown in one.
-2. Every thread belongs to exactly one group, with all the threads that have its stack and no others.
+2. Every thread belongs to exactly one group, with all the threads that have its stack and no
+   others.
 3. A lock with no recorded holder ends the chain as unknown, and nobody is blamed for it on a guess.
    Wanting a lock, or being unsure of it, never makes a thread its holder.
 4. A thread's rank counts each other thread that waits behind it, directly or not, exactly once.
