@@ -1,7 +1,7 @@
 // Types into the built program, PROGRAM, on a terminal of its own, and checks what it draws.
 //
 // The dumps are several times the size of a phone's, and their threads form one long chain, which
-// is slow to rank. Test whole screens with a ui.Session instead.
+// is slow to rank. Test whole screens in src/screens instead.
 import exec
 import io
 import net
