@@ -255,6 +255,7 @@ pub fn lock_page(report: Report, lock: Lock) -> List<Row> {
   held_by + wanted_by + unsure
 }
 
+// The prover finds where to cut the page much sooner here than in `lock_page`.
 proof fn parts_make_lock_page(
   holders: [Row],
   waiters: [Row],
@@ -265,13 +266,6 @@ proof fn parts_make_lock_page(
   require are_holders(holders, dump, lock), are_waiters(waiters, dump, lock)
   require are_unsure(unsure, dump, lock)
   claim is_lock_page(holders + waiters + unsure, dump, lock)
-
-  // This tells the prover where to cut the page.
-  page = holders + waiters + unsure
-  unsure_at = holders.size + waiters.size
-  prove page[..holders.size] == holders
-    and page[holders.size..unsure_at] == waiters
-    and page[unsure_at..] == unsure
 }
 
 // It opens every thread that has the stack, and no other.
