@@ -77,6 +77,8 @@ pub fn motion_of(reports: [Report], id: ThreadId) -> Motion {
 
   // A long log has thousands of dumps, so the thread is looked for in all of them just once.
   showing = reports.filter_map(report => if_shown(report, id))
+
+  // Only dumps that show it can disagree, so the others can be left out.
   prove every aspect: Aspect {
     any_disagree(reports, id, aspect) == any a in showing {
       any b in showing { disagree(a, b, id, aspect) }
